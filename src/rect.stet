@@ -1,0 +1,83 @@
+// Rectangles of pixels on an endless plane, where x runs right and y runs down.
+
+// `right` and `bottom` are just past the last pixel. A Rect is never empty.
+pub data Rect { left: Int, top: Int, right: Int, bottom: Int } where left < right and top < bottom
+
+pub fn Rect.sized(width: Int, height: Int) -> Rect {
+  Rect { left: 0, top: 0, right: width, bottom: height }
+}
+
+pub fn Rect.width(self) -> Int { @right - @left }
+pub fn Rect.height(self) -> Int { @bottom - @top }
+pub fn Rect.area(self) -> i128 { i128(@width()) * @height() }
+
+pub spec fn Rect.has(self, x: Int, y: Int) -> Bool { @left <= x < @right and @top <= y < @bottom }
+
+pub fn Rect.contains(self, inner: Rect) -> Bool {
+  @left <= inner.left and inner.right <= @right and @top <= inner.top and inner.bottom <= @bottom
+}
+
+pub fn Rect.overlaps(self, other: Rect) -> Bool {
+  @left < other.right and other.left < @right and @top < other.bottom and other.top < @bottom
+}
+
+pub fn Rect.moved(self, dx: Int, dy: Int) -> Rect {
+  Rect { left: @left + dx, top: @top + dy, right: @right + dx, bottom: @bottom + dy }
+}
+
+pub fn Rect.grown(self, by: Size) -> Rect {
+  Rect { left: @left - by, top: @top - by, right: @right + by, bottom: @bottom + by }
+}
+
+pub fn Rect.intersection(self, other: Rect) -> Rect? {
+  if not @overlaps(other) { return none }
+  Rect {
+    left: max(@left, other.left),
+    top: max(@top, other.top),
+    right: min(@right, other.right),
+    bottom: min(@bottom, other.bottom),
+  }
+}
+
+// Returns the smallest rectangle that contains both.
+pub fn Rect.hull(self, other: Rect) -> Rect {
+  Rect {
+    left: min(@left, other.left),
+    top: min(@top, other.top),
+    right: max(@right, other.right),
+    bottom: max(@bottom, other.bottom),
+  }
+}
+
+// Whether the two share a whole side, so that together they make a rectangle.
+pub fn Rect.abuts(self, other: Rect) -> Bool {
+  same_rows = @top == other.top and @bottom == other.bottom
+  same_columns = @left == other.left and @right == other.right
+  (same_rows and (@right == other.left or other.right == @left))
+    or (same_columns and (@bottom == other.top or other.bottom == @top))
+}
+
+pub spec fn covers(rects: [Rect], x: Int, y: Int) -> Bool {
+  any rect in rects { rect.has(x, y) }
+}
+
+pub spec fn are_disjoint(rects: [Rect]) -> Bool {
+  every j in 0..rects.size {
+    every i in 0..j { not rects[i].overlaps(rects[j]) }
+  }
+}
+
+// Returns what's left around the hole, in at most four pieces.
+pub fn Rect.minus(self, hole: Rect) -> List<Rect> {
+  claim every x: Int, y: Int { covers(result, x, y) == (@has(x, y) and not hole.has(x, y)) }
+  claim every piece in result { @contains(piece) and not piece.overlaps(hole) }
+  claim are_disjoint(result)
+
+  cut = @intersection(hole) else return [self]
+  var pieces = List<Rect>()
+  if @top < cut.top { pieces.push(Rect { ..self, bottom: cut.top }) }
+  if @left < cut.left { pieces.push(Rect { ..cut, left: @left, right: cut.left }) }
+  if cut.right < @right { pieces.push(Rect { ..cut, left: cut.right, right: @right }) }
+  if cut.bottom < @bottom { pieces.push(Rect { ..self, top: cut.bottom }) }
+  pieces
+}
