@@ -6,6 +6,12 @@ pub type Image { pub readonly rect: Rect, rows: List<List<Pixel>> }
   claim @rows.size == @rect.bottom - @rect.top
   claim every row in @rows { row.size == @rect.right - @rect.left }
 
+pub fn Image.from_rows(rect: Rect, take rows: List<List<Pixel>>) -> Image {
+  require rows.size == rect.height(), rows.all(row => row.size == rect.width())
+
+  Image { rect, rows }
+}
+
 // Makes an image from a function of each pixel's x and y.
 pub inline fn Image.drawn(rect: Rect, draw: fn(Int, Int) -> Pixel) -> Image {
   rows = List.filled_by(

@@ -1,0 +1,203 @@
+// A box blur. It keeps running totals, so a pixel costs the same at any radius.
+import ./image { Image }
+import ./pixel { Channel, Pixel }
+import ./rect { Rect }
+
+// The sum of one channel over the square that reaches `radius` pixels to each side of (x, y).
+pub spec fn box_sum(image: Image, channel: Channel, x: Int, y: Int, radius: Int) -> Int {
+  range_list(x - radius, x + radius + 1)
+    .sum(i => column_sum(image, channel, i, y - radius, y + radius + 1))
+}
+
+pub spec fn column_sum(image: Image, channel: Channel, x: Int, top: Int, bottom: Int) -> Int {
+  range_list(top, bottom).sum(y => image.level(channel, x, y))
+}
+
+// The mean of such a square, to the nearest whole number.
+pub spec fn box_mean(sum: Int, radius: Size) -> Int {
+  count = (2 * radius + 1) * (2 * radius + 1)
+  (sum + count / 2) / count
+}
+
+data Total { red: Int = 0, green: Int = 0, blue: Int = 0, alpha: Int = 0 }
+
+fn Total.of(pixel: Pixel) -> Total {
+  Total { red: pixel.red, green: pixel.green, blue: pixel.blue, alpha: pixel.alpha }
+}
+
+spec fn Total.level(self, channel: Channel) -> Int {
+  match channel {
+    :red => @red
+    :green => @green
+    :blue => @blue
+    :alpha => @alpha
+  }
+}
+
+fn Total.plus(self, other: Total) -> Total {
+  Total {
+    red: @red + other.red,
+    green: @green + other.green,
+    blue: @blue + other.blue,
+    alpha: @alpha + other.alpha,
+  }
+}
+
+fn Total.minus(self, other: Total) -> Total {
+  Total {
+    red: @red - other.red,
+    green: @green - other.green,
+    blue: @blue - other.blue,
+    alpha: @alpha - other.alpha,
+  }
+}
+
+fn Total.mean(self, radius: Size) -> Pixel {
+  claim every channel: Channel { result.level(channel) == box_mean(@level(channel), radius) }
+
+  count = (2 * radius + 1) * (2 * radius + 1)
+  Pixel {
+    red: u8((@red + count / 2) / count),
+    green: u8((@green + count / 2) / count),
+    blue: u8((@blue + count / 2) / count),
+    alpha: u8((@alpha + count / 2) / count),
+  }
+}
+
+// Returns the part of the blurred image that's in `rect`.
+pub fn blurred(image: Image, rect: Rect, radius: Size) -> Image {
+  claim result.rect == rect
+  claim every channel: Channel, x: Int, y: Int {
+    if rect.has(x, y) {
+      result.level(channel, x, y) == box_mean(box_sum(image, channel, x, y, radius), radius)
+    }
+  }
+
+  // Each of these is the total of one column, over the rows that the squares now reach.
+  left = rect.left - radius
+  var columns = List.filled(rect.width() + 2 * radius, Total {})
+  for y in rect.top - radius..rect.top + radius {
+    invariant columns.size == rect.right - rect.left + 2 * radius
+    invariant are_column_sums(columns, image, left, rect.top - radius, y)
+
+    add_row(edit columns, image, left, y)
+  }
+
+  var rows = List<List<Pixel>>()
+  for y in rect.top..rect.bottom {
+    invariant columns.size == rect.right - rect.left + 2 * radius
+    invariant are_column_sums(columns, image, left, y - radius, y + radius)
+    invariant rows.size == y - rect.top
+    invariant every j in 0..rows.size { is_blurred_row(rows[j], image, rect, rect.top + j, radius) }
+
+    add_row(edit columns, image, left, y + radius)
+    prove are_column_sums(columns, image, left, y - radius, y + radius + 1)
+    row = window_means(columns, radius)
+    proof means_are_blurred(row, columns, image, rect, y, radius)
+    rows.push(row)
+    drop_row(edit columns, image, left, y - radius)
+  }
+
+  Image.from_rows(rect, rows)
+}
+
+fn add_row(edit columns: [Total], image: Image, left: Int, y: Int) {
+  claim every top: Int {
+    if top <= y and are_column_sums(old columns, image, left, top, y) {
+      are_column_sums(columns, image, left, top, y + 1)
+    }
+  }
+
+  for i in 0..columns.size {
+    columns[i] = columns[i].plus(Total.of(image.at(left + i, y)))
+  }
+}
+
+fn drop_row(edit columns: [Total], image: Image, left: Int, y: Int) {
+  claim every bottom: Int {
+    if y < bottom and are_column_sums(old columns, image, left, y, bottom) {
+      are_column_sums(columns, image, left, y + 1, bottom)
+    }
+  }
+
+  for i in 0..columns.size {
+    columns[i] = columns[i].minus(Total.of(image.at(left + i, y)))
+  }
+}
+
+// Slides a square along the columns, and returns its mean at each place.
+fn window_means(columns: [Total], radius: Size) -> List<Pixel> {
+  require columns.size > 2 * radius
+  claim result.size == columns.size - 2 * radius
+  claim every i in 0..result.size { is_window_mean(result[i], columns, i, radius) }
+
+  var window = Total {}, means = List<Pixel>()
+  for i in 0..2 * radius {
+    invariant every channel: Channel { window.level(channel) == window_sum(columns, channel, 0, i) }
+
+    window = window.plus(columns[i])
+  }
+
+  for i in 0..columns.size - 2 * radius {
+    invariant every channel: Channel {
+      window.level(channel) == window_sum(columns, channel, i, i + 2 * radius)
+    }
+
+    invariant means.size == i
+      and every done in 0..i { is_window_mean(means[done], columns, done, radius) }
+
+    window = window.plus(columns[i + 2 * radius])
+    means.push(window.mean(radius))
+    window = window.minus(columns[i])
+  }
+
+  means
+}
+
+spec fn are_column_sums(columns: [Total], image: Image, left: Int, top: Int, bottom: Int) -> Bool {
+  every i in 0..columns.size {
+    every channel: Channel {
+      columns[i].level(channel) == column_sum(image, channel, left + i, top, bottom)
+    }
+  }
+}
+
+spec fn window_sum(columns: [Total], channel: Channel, from: Int, to: Int) -> Int {
+  range_list(from, to).sum(i => if 0 <= i < columns.size { columns[i].level(channel) } else { 0 })
+}
+
+spec fn is_window_mean(mean: Pixel, columns: [Total], from: Int, radius: Size) -> Bool {
+  every channel: Channel {
+    mean.level(channel)
+      == box_mean(window_sum(columns, channel, from, from + 2 * radius + 1), radius)
+  }
+}
+
+spec fn is_blurred_row(row: [Pixel], image: Image, rect: Rect, y: Int, radius: Size) -> Bool {
+  row.size == rect.right - rect.left and every i in 0..row.size {
+    every channel: Channel {
+      row[i].level(channel) == box_mean(box_sum(image, channel, rect.left + i, y, radius), radius)
+    }
+  }
+}
+
+proof fn means_are_blurred(
+  row: [Pixel],
+  columns: [Total],
+  image: Image,
+  rect: Rect,
+  y: Int,
+  radius: Size,
+) {
+  require row.size == rect.right - rect.left, columns.size == row.size + 2 * radius
+  require are_column_sums(columns, image, rect.left - radius, y - radius, y + radius + 1)
+  require every i in 0..row.size { is_window_mean(row[i], columns, i, radius) }
+  claim is_blurred_row(row, image, rect, y, radius)
+
+  prove every i in 0..row.size {
+    every channel: Channel {
+      window_sum(columns, channel, i, i + 2 * radius + 1)
+        == box_sum(image, channel, rect.left + i, y, radius)
+    }
+  }
+}
