@@ -1,0 +1,174 @@
+// Unrolls a script over its frames, into one node for each distinct picture.
+//
+// This is where time is dealt with. A hold makes no node, but names one from an earlier frame, and
+// a step whose inputs haven't changed since the last frame keeps that frame's node. So everything
+// downstream of a held frame or a still is shared too, and later passes only see rectangles.
+import ./notation { Frame, Number, Offset }
+import ./script { Script, StepId, file_at }
+
+// A position in `Graph.nodes`.
+pub type NodeId = Size
+
+pub type Recipe =
+  | load(file: Text)
+  | shift(input: NodeId, by: Offset)
+  | blur(input: NodeId, radius: Number)
+  | mask(input: NodeId, matte: NodeId)
+  | layer(top: NodeId, bottom: NodeId)
+
+// `frame` is the first frame at which the step has this picture.
+pub data Node { step: StepId, frame: Frame, recipe: Recipe }
+
+// `sheet` has a row for each frame, like an animator's exposure sheet, with each step's node.
+pub type Graph { pub readonly nodes: List<Node>, first_frame: Frame, sheet: List<List<NodeId>> }
+  claim are_in_order(@nodes)
+  claim every row in @sheet {
+    every id in row { id < @nodes.size }
+  }
+
+// Each node comes after the nodes that it reads.
+pub spec fn are_in_order(nodes: [Node]) -> Bool {
+  every id in 0..nodes.size { nodes[id].recipe.reads_below(id) }
+}
+
+pub spec fn Recipe.reads_below(self, id: Int) -> Bool {
+  match self {
+    :load(_) => true
+    :shift(input, _) | :blur(input, _) => input < id
+    :mask(first, second) | :layer(first, second) => first < id and second < id
+  }
+}
+
+pub fn Graph.new(script: Script) -> Graph {
+  claim result.first_frame == script.frames.first
+  claim result.sheet.size == script.frames.last - script.frames.first + 1
+  claim follow_script(script, result.nodes, result.sheet)
+
+  var nodes = List<Node>(), sheet = List<List<NodeId>>()
+  for frame in script.frames.first..script.frames.last + 1 {
+    invariant are_in_order(nodes) and sheet.size == frame - script.frames.first
+    invariant follow_script(script, nodes, sheet)
+
+    sheet.push(unroll_frame(script, edit nodes, sheet))
+  }
+
+  Graph { nodes, first_frame: script.frames.first, sheet }
+}
+
+pub fn Graph.node_at(self, step: StepId, frame: Frame) -> NodeId {
+  @sheet[frame - @first_frame][step]
+}
+
+pub fn Graph.output_at(self, frame: Frame) -> NodeId {
+  row = @sheet[frame - @first_frame]
+  row[row.size - 1]
+}
+
+// Returns the row that follows the `earlier` ones, and adds the nodes that are new in it.
+fn unroll_frame(script: Script, edit nodes: List<Node>, earlier: [List<NodeId>]) -> List<NodeId> {
+  proved require are_in_order(nodes), follow_script(script, nodes, earlier)
+  claim are_in_order(nodes) and (old nodes).is_prefix_of(nodes)
+  claim follows_script(script, nodes, earlier, result)
+
+  var row = List<NodeId>()
+  for step in 0..script.steps.size {
+    invariant are_in_order(nodes) and (old nodes).is_prefix_of(nodes) and row.size == step
+    invariant every done in 0..step {
+      is_right_node(script, nodes, earlier, row[..done], row[done])
+    }
+
+    row.push(next_node(script, edit nodes, earlier, row))
+  }
+
+  row
+}
+
+// Returns the node for the step that comes after those in `row`.
+fn next_node(
+  script: Script,
+  edit nodes: List<Node>,
+  earlier: [List<NodeId>],
+  row: [NodeId],
+) -> NodeId {
+  proved require are_in_order(nodes), row.size < script.steps.size
+  proved require every id in row { id < nodes.size }
+  proved require every past in earlier {
+    every id in past { id < nodes.size }
+  }
+
+  claim are_in_order(nodes) and (old nodes).is_prefix_of(nodes)
+  claim is_right_node(script, nodes, earlier, row, result)
+
+  step = row.size
+  age = earlier.size
+  frame = Frame(script.frames.first + age)
+  recipe: Recipe = match script.steps[step].op {
+    :source(pattern) => :load(file_at(pattern, frame))
+    :shift(input, start, per_frame) =>
+      :shift(row[input], Offset { x: start.x + per_frame.x * age, y: start.y + per_frame.y * age })
+    :blur(input, radius) => :blur(row[input], radius)
+    :mask(input, matte) => :mask(row[input], row[matte])
+    :layer(top, bottom) => :layer(row[top], row[bottom])
+    :hold(input, hold) => {
+      shown = hold.shown_at(frame)
+      return if shown == frame { row[input] } else { earlier[shown - script.frames.first][input] }
+    }
+  }
+
+  if earlier.last() is some(previous) and nodes[previous[step]].recipe == recipe {
+    return previous[step]
+  }
+
+  nodes.push(Node { step, frame, recipe })
+  nodes.size - 1
+}
+
+spec fn follow_script(script: Script, nodes: [Node], sheet: [List<NodeId>]) -> Bool {
+  every age in 0..sheet.size { follows_script(script, nodes, sheet[..age], sheet[age]) }
+}
+
+spec fn follows_script(
+  script: Script,
+  nodes: [Node],
+  earlier: [List<NodeId>],
+  row: [NodeId],
+) -> Bool {
+  row.size == script.steps.size and every step in 0..row.size {
+    is_right_node(script, nodes, earlier, row[..step], row[step])
+  }
+}
+
+// Whether node `id` does what the script says for the step after those in `row`, at the frame after
+// the `earlier` ones. For a hold, it has to be the very node of the frame that's held.
+spec fn is_right_node(
+  script: Script,
+  nodes: [Node],
+  earlier: [List<NodeId>],
+  row: [NodeId],
+  id: NodeId,
+) -> Bool {
+  age = earlier.size
+  frame = Frame.of(script.frames.first + age) else return false
+  if row.size >= script.steps.size or id >= nodes.size { return false }
+  recipe = nodes[id].recipe
+  match script.steps[row.size].op {
+    :source(pattern) => recipe is :load(file) and file == file_at(pattern, frame)
+    :shift(input, start, per_frame) => recipe is :shift(from, by)
+      and row.get(input) == from
+      and by.x == start.x + per_frame.x * age
+      and by.y == start.y + per_frame.y * age
+    :blur(input, radius) => recipe is :blur(from, by) and row.get(input) == from and by == radius
+    :mask(input, matte) =>
+      recipe is :mask(from, by) and row.get(input) == from and row.get(matte) == by
+    :layer(top, bottom) =>
+      recipe is :layer(above, below) and row.get(top) == above and row.get(bottom) == below
+    :hold(input, hold) => {
+      held_age = hold.shown_at(frame) - script.frames.first
+      if held_age == age {
+        row.get(input) == id
+      } else {
+        0 <= held_age < age and earlier[held_age].get(input) == id
+      }
+    }
+  }
+}
