@@ -1,0 +1,40 @@
+import ./model { levels, places }
+
+fn read_levels(bytes: [u8]) -> List<[Int; 4]> {
+  image = decode(bytes)
+  places(image.rect).map(((x, y)) => levels(image.at(x, y)))
+}
+
+const pam = "P7\nWIDTH 1\nHEIGHT 1\nDEPTH 4\nMAXVAL 255\nTUPLTYPE RGB_ALPHA\nENDHDR\n"
+
+test "each format is read, and scaled to 255" {
+  expect read_levels("P2 # a matte\n2 1\n4\n1 4") == [[64, 64, 64, 255], [255, 255, 255, 255]]
+  expect read_levels("P3 1 1 255 1 2 3\n") == [[1, 2, 3, 255]]
+  expect read_levels("P6 1 1 255\n\n #") == [[10, 32, 35, 255]]
+  expect read_levels(concat(["P5 1 1 65535\n", [128, 0]])) == [[128, 128, 128, 255]]
+  expect read_levels(concat([pam, [255, 100, 0, 51]])) == [[51, 20, 0, 51]]
+  expect read_levels("P7 WIDTH 1 HEIGHT 1 DEPTH 2 MAXVAL 66 ENDHDR\nB!") == [[128, 128, 128, 128]]
+}
+
+test "a damaged file is refused" {
+  expect decode(each("", "GIF89a", "P1 1 1 0")) fails :unknown_format
+  expect decode(each("P2 0 1 9 0", "P2 1 1 0 0", "P2 1 x", "P7 WIDTH 1")) fails :bad_header
+  expect decode(pam.replace("RGB_ALPHA", "CMYK") + "abcd") fails :bad_header
+  expect decode(each("P2 1 1 9 10", "P2 1 1 9 -1", "P5 1 1 9 A")) fails :bad_sample
+  expect decode(each("P2 2 1 9 1", "P6 1 1 255 ab", "P5 9999999999 9999999999 9 ")) fails :too_short
+  expect decode("P2 1 1 9 1 2") fails :too_long
+}
+
+test "an opaque image reads back from both encodings" (colors: [(u8, u8, u8); 6]) {
+  pixels = colors.map(((red, green, blue)) => Pixel.from_straight(red, green, blue, 255))
+  image = Image.drawn(Rect.sized(3, 2), (x, y) => pixels[3 * y + x])
+  expect decode(encode(image)) == image
+  expect decode(encode_plain(image, "a comment")) == image
+}
+
+test "damage never causes a panic" (is_pam: Bool, position: u8, new_byte: u8?) {
+  var bytes = concat([if is_pam { pam + "abcd" } else { "P2 #c\n2 1 300 7 299\n" }])
+  index = Int(position) % bytes.size
+  if new_byte is some(byte) { bytes[index] = byte } else { bytes.truncate(index) }
+  _ = decode(bytes) catch _ { return }
+}
