@@ -11,6 +11,10 @@ pub data Offset { x: Int, y: Int }
 pub fn Frames.has(self, frame: Int) -> Bool { @first <= frame <= @last }
 pub fn Frames.contains(self, inner: Frames) -> Bool { @has(inner.first) and @has(inner.last) }
 
+pub fn Frames.list(self) -> List<Frame> {
+  List.filled_by(@last - @first + 1, i => Frame(@first + i))
+}
+
 pub fn read_number(text: Str) -> Number? { Number.of(try text.parse_digits(10)) }
 
 fn read_signed(text: Str) -> Int? {

@@ -1,0 +1,69 @@
+// The tables that show what's computed and what has changed.
+import unicode
+import ./graph { Graph }
+import ./notation { Frame, Frames, frames_text, rect_text }
+import ./plan { Need }
+import ./region { Region }
+import ./script { Script }
+
+// One row of a table, which stands for evenly spaced frames that have the same rectangles.
+data Row { name: Text, frames: Frames, spacing: Int = 1, rects: Text }
+
+// Lists the rectangles that each step computes, from the output back to the sources. A picture that
+// several frames share is listed once, under the first of them.
+pub fn work(script: Script, graph: Graph, needs: [Need]) -> Text {
+  var by_step = List.filled(script.steps.size, List<Row>())
+  for id, node in graph.nodes {
+    add_row(edit by_step[node.step], script.steps[node.step].name, node.frame, needs[id].region)
+  }
+
+  layout("step", by_step.reversed().flat_map(rows => rows))
+}
+
+pub fn summary(needs: [Need], full: [Need]) -> Text {
+  part = pixel_count(needs)
+  whole = pixel_count(full)
+  percent = (100.0 * F64(part) / F64(whole)).to_fixed(1)
+  "{"{part}".with_commas()} of the {"{whole}".with_commas()} pixels that a full render computes ({percent}%)"
+}
+
+fn pixel_count(needs: [Need]) -> i128 {
+  var total: i128 = 0
+  for need in needs { total += need.region.area() }
+  total
+}
+
+fn add_row(edit rows: List<Row>, name: Str, frame: Frame, region: Region) {
+  if region.is_empty() { return }
+  rects =
+    region.rects.sorted_by(rect => (rect.top, rect.left)).map(rect => rect_text(rect)).join(" ")
+  if edit rows.last() is some(row) and row.rects == rects {
+    gap = frame - row.frames.last
+    if row.frames.first == row.frames.last or gap == row.spacing {
+      row.frames.last = frame
+      row.spacing = gap
+      return
+    }
+  }
+
+  rows.push(Row { name, frames: Frames { first: frame, last: frame }, rects })
+}
+
+fn Row.frames_text(self) -> Text {
+  if @spacing == 1 { return frames_text(@frames) }
+  if @frames.first + @spacing == @frames.last { return "{@frames.first}, {@frames.last}" }
+  "{frames_text(@frames)} every {@spacing}"
+}
+
+fn layout(heading: Str, rows: [Row]) -> Text {
+  var cells: List<List<Text>> = [[heading, "frames", "rectangles"]]
+  for row in rows { cells.push([row.name, row.frames_text(), row.rects]) }
+  unicode.format_table(cells, [])
+}
+
+test "frames with the same rectangles share a row" {
+  var region = Region(), rows = List<Row>()
+  region.add(notation.read_size("2x2") else panic("not a size"))
+  for frame in [1, 2, 3, 5, 7, 9, 10, 20] { add_row(edit rows, "a", Frame(frame), region) }
+  expect rows.map(row => row.frames_text()) == ["1-3", "5-9 every 2", "10, 20"]
+}
