@@ -3,21 +3,35 @@ import cli
 import io
 import system
 import ./notation { Frames, frames_text, rect_text }
+import ./netpbm
+import ./output { OutputFolder }
 import ./rect { Rect }
+import ./render { Renderer }
 import ./report
 import ./script { Script }
-import ./shot { BadInput, Shot }
+import ./shot { BadInput, Shot, decode_sources }
 
 // Renders a compositing script, and computes only the pixels that are needed.
 type Command =
-  | plan(script: cli.File, PlanOptions)  // list the frames and rectangles that each step needs
+  | plan(script: cli.File, PlanOptions)      // list the frames and rectangles that each step needs
+  | render(script: cli.File, RenderOptions)  // render the shot, or a part of it
 
 data PlanOptions {
   frames: Text?,  // only these frames, such as 7 or 7-12
   region: Text?,  // only this rectangle, such as 16x8+40+10
 }
 
+data RenderOptions {
+  frames: Text?,   // only these frames, such as 7 or 7-12
+  region: Text?,   // only this rectangle, such as 16x8+40+10
+  out: cli.File?,  // save the frames in this folder, and don't print their pixels
+}
+
 Command is cli.Cli
+
+RenderOptions is cli.Cli {
+  frames as "--frames FIRST-LAST", region as "--region WxH+X+Y", out as "--out FOLDER"
+}
 
 PlanOptions is cli.Cli {
   frames as "--frames FIRST-LAST", region as "--region WxH+X+Y"
@@ -42,6 +56,7 @@ fn main() -> u8 {
 fn run(command: Command) {
   match command {
     :plan(script, options) => print_plan(open(script), options)
+    :render(script, options) => render_frames(open(script), options)
   }
 }
 
@@ -54,6 +69,27 @@ fn print_plan(shot: Shot, options: PlanOptions) {
     shot.plan(chosen_frames(shot.script, options.frames), chosen_rect(shot.script, options.region))
   io.write_stdout(report.work(shot.script, shot.graph, needs))
   Console.print("This takes {report.summary(needs, shot.full_plan())}.")
+}
+
+fn render_frames(shot: Shot, options: RenderOptions) {
+  frames = chosen_frames(shot.script, options.frames)
+  rect = chosen_rect(shot.script, options.region)
+  needs = shot.plan(frames, rect)
+  footage = decode_sources(shot.read_sources(needs))
+  var renderer = Renderer(shot.graph, footage, needs)
+  if options.out is some(out) {
+    folder = OutputFolder.open(out.path(), shot)
+    for frame in frames.list() {
+      folder.save(frame, renderer.render(shot.request(frame, rect)))
+    }
+  } else {
+    for frame in frames.list() {
+      image = renderer.render(shot.request(frame, rect))
+      io.write_stdout(netpbm.encode_plain(image, "frame {frame}, region {rect_text(rect)}"))
+    }
+  }
+
+  io.print_error("Computed {report.summary(needs, shot.full_plan())}.")
 }
 
 fn chosen_frames(script: Script, option: Str?) -> Frames {

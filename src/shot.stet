@@ -1,6 +1,8 @@
 // A script on disk, and the source files beside it. This module only ever reads.
 import io
 import ./graph { Graph }
+import ./meaning { Footage }
+import ./netpbm
 import ./notation { Frame, Frames }
 import ./parse { parse }
 import ./plan { Need, Request, plan }
@@ -9,6 +11,9 @@ import ./script { Script }
 
 // Something that's wrong in one of the user's files.
 pub data BadInput { message: Text }
+
+// The contents of source files, by their names in the script.
+pub type SourceFiles = Map<Text, List<u8>>
 
 pub data Shot { script: Script, graph: Graph, folder: Path }
 
@@ -27,3 +32,30 @@ pub fn Shot.plan(self, frames: Frames, rect: Rect) -> List<Need> {
 }
 
 pub fn Shot.full_plan(self) -> List<Need> { @plan(@script.frames, @script.canvas) }
+
+pub fn Shot.source_path(self, file: Str) -> Path {
+  @folder.inside(file) else fail BadInput { message: "{file} isn't within the script's folder" }
+}
+
+// Reads just the files that the plan takes pixels from.
+pub fn Shot.read_sources(self, needs: [Need]) -> SourceFiles {
+  var files = SourceFiles()
+  for id, node in @graph.nodes {
+    if node.recipe is :load(file) and not needs[id].region.is_empty() and not files.has(file) {
+      files[file] = io.read(@source_path(file))
+    }
+  }
+
+  files
+}
+
+pub fn decode_sources(files: SourceFiles) -> Footage {
+  var footage = Footage()
+  for file, bytes in files {
+    footage[file] = netpbm.decode(bytes) catch e {
+      fail BadInput { message: "{file}: {e.message}" }
+    }
+  }
+
+  footage
+}
