@@ -111,9 +111,7 @@ spec fn rect_reads(recipe: Recipe, rect: Rect, id: Int, x: Int, y: Int) -> Bool 
   match recipe {
     :load(_) => false
     :shift(input, by) => id == input and rect.has(x + by.x, y + by.y)
-    :blur(input, radius) => id == input
-      and rect.left - radius <= x < rect.right + radius
-      and rect.top - radius <= y < rect.bottom + radius
+    :blur(input, radius) => id == input and rect.is_near(x, y, radius)
     :mask(first, second) | :layer(first, second) => (id == first or id == second) and rect.has(x, y)
   }
 }

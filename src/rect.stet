@@ -3,6 +3,9 @@
 // `right` and `bottom` are just past the last pixel. A Rect is never empty.
 pub data Rect { left: Int, top: Int, right: Int, bottom: Int } where left < right and top < bottom
 
+// Any place on the plane, even one beyond the 64 bits that `every x: Int` covers.
+pub spec data Point { x: Int, y: Int }
+
 pub fn Rect.sized(width: Int, height: Int) -> Rect {
   Rect { left: 0, top: 0, right: width, bottom: height }
 }
@@ -12,6 +15,10 @@ pub fn Rect.height(self) -> Int { @bottom - @top }
 pub fn Rect.area(self) -> i128 { i128(@width()) * @height() }
 
 pub spec fn Rect.has(self, x: Int, y: Int) -> Bool { @left <= x < @right and @top <= y < @bottom }
+
+pub spec fn Rect.is_near(self, x: Int, y: Int, radius: Int) -> Bool {
+  @left - radius <= x < @right + radius and @top - radius <= y < @bottom + radius
+}
 
 pub fn Rect.contains(self, inner: Rect) -> Bool {
   @left <= inner.left and inner.right <= @right and @top <= inner.top and inner.bottom <= @bottom

@@ -1,13 +1,20 @@
 // Sets of pixels, kept as rectangles that don't overlap. Two far-apart requests stay two
 // rectangles, so the pixels between them are never computed.
-import ./rect { Rect, are_disjoint, covers }
+import ./rect { Point, Rect, are_disjoint, covers }
 
 pub type Region { pub readonly rects: List<Rect> }
   claim are_disjoint(@rects)
 
 pub fn Region.new() -> Region { Region { rects: [] } }
 
+pub fn Region.of(rect: Rect) -> Region { Region { rects: [rect] } }
+
 pub spec fn Region.has(self, x: Int, y: Int) -> Bool { covers(@rects, x, y) }
+
+// Whether the square that reaches `radius` pixels to each side of (x, y) meets the region.
+pub spec fn Region.is_near(self, x: Int, y: Int, radius: Int) -> Bool {
+  any rect in @rects { rect.is_near(x, y, radius) }
+}
 
 pub fn Region.is_empty(self) -> Bool { @rects.is_empty() }
 
@@ -36,6 +43,57 @@ pub fn Region.add(edit self, rect: Rect) {
 
     push_joined(edit @rects, piece)
   }
+}
+
+pub fn Region.union(self, other: Region) -> Region {
+  claim every x: Int, y: Int { result.has(x, y) == (@has(x, y) or other.has(x, y)) }
+
+  var both = self
+  for at, rect in other.rects {
+    invariant every x: Int, y: Int {
+      both.has(x, y) == (@has(x, y) or covers(other.rects[..at], x, y))
+    }
+
+    both.add(rect)
+  }
+
+  both
+}
+
+pub fn Region.moved(self, dx: Int, dy: Int) -> Region {
+  claim every p: Point { result.has(p.x, p.y) == @has(p.x - dx, p.y - dy) }
+
+  Region { rects: @rects.map(rect => rect.moved(dx, dy)) }
+}
+
+pub fn Region.grown(self, by: Size) -> Region {
+  claim every p: Point { result.has(p.x, p.y) == @is_near(p.x, p.y, by) }
+
+  var grown = Region()
+  for at, rect in @rects {
+    invariant every p: Point {
+      grown.has(p.x, p.y) == any done in @rects[..at] { done.is_near(p.x, p.y, by) }
+    }
+
+    grown.add(rect.grown(by))
+  }
+
+  grown
+}
+
+pub fn Region.within(self, bounds: Rect) -> Region {
+  claim every x: Int, y: Int { result.has(x, y) == (@has(x, y) and bounds.has(x, y)) }
+
+  var inside = Region()
+  for at, rect in @rects {
+    invariant every x: Int, y: Int {
+      inside.has(x, y) == (covers(@rects[..at], x, y) and bounds.has(x, y))
+    }
+
+    if rect.intersection(bounds) is some(part) { inside.add(part) }
+  }
+
+  inside
 }
 
 // Returns the parts of `whole` that none of `rects` covers.
