@@ -2,19 +2,23 @@
 import cli
 import io
 import system
+import ./affected { affected }
 import ./notation { Frames, frames_text, rect_text }
 import ./netpbm
 import ./output { OutputFolder }
+import ./plan { Need }
 import ./rect { Rect }
+import ./region { Region }
 import ./render { Renderer }
 import ./report
-import ./script { Script }
+import ./script { Script, file_at }
 import ./shot { BadInput, Shot, decode_sources }
 
 // Renders a compositing script, and computes only the pixels that are needed.
 type Command =
-  | plan(script: cli.File, PlanOptions)      // list the frames and rectangles that each step needs
+  | plan(script: cli.File, PlanOptions)  // list the frames and rectangles that each step needs
   | render(script: cli.File, RenderOptions)  // render the shot, or a part of it
+  | affected(script: cli.File, source: Text, AffectedOptions)  // list what a patch would affect
 
 data PlanOptions {
   frames: Text?,  // only these frames, such as 7 or 7-12
@@ -27,7 +31,13 @@ data RenderOptions {
   out: cli.File?,  // save the frames in this folder, and don't print their pixels
 }
 
+data AffectedOptions {
+  patch: Text,    // the rectangle of the source that changes, such as 4x4+10+2
+  frames: Text?,  // the frames of the source that change, if not all
+}
+
 Command is cli.Cli
+AffectedOptions is cli.Cli { patch as "--patch WxH+X+Y", frames as "--frames FIRST-LAST" }
 
 RenderOptions is cli.Cli {
   frames as "--frames FIRST-LAST", region as "--region WxH+X+Y", out as "--out FOLDER"
@@ -57,6 +67,7 @@ fn run(command: Command) {
   match command {
     :plan(script, options) => print_plan(open(script), options)
     :render(script, options) => render_frames(open(script), options)
+    :affected(script, source, options) => print_affected(open(script), source, options)
   }
 }
 
@@ -67,8 +78,7 @@ fn open(script: cli.File) -> Shot {
 fn print_plan(shot: Shot, options: PlanOptions) {
   needs =
     shot.plan(chosen_frames(shot.script, options.frames), chosen_rect(shot.script, options.region))
-  io.write_stdout(report.work(shot.script, shot.graph, needs))
-  Console.print("This takes {report.summary(needs, shot.full_plan())}.")
+  print_work(shot, needs)
 }
 
 fn render_frames(shot: Shot, options: RenderOptions) {
@@ -90,6 +100,25 @@ fn render_frames(shot: Shot, options: RenderOptions) {
   }
 
   io.print_error("Computed {report.summary(needs, shot.full_plan())}.")
+}
+
+fn print_affected(shot: Shot, source: Str, options: AffectedOptions) {
+  :source(pattern) = shot.script.steps.first_where(step => step.name == source)?.op
+    else fail BadOption { message: "the script has no source named {source}" }
+  patch = notation.read_rect(options.patch)
+    else fail BadOption { message: "--patch has to be WxH+X+Y" }
+  frames = chosen_frames(shot.script, options.frames)
+  patches = Map.of(frames.list(), frame => (file_at(pattern, frame), Region.of(patch)))
+  regions = affected(shot.graph, patches)
+  needs =
+    shot.plan_regions(frame => regions[shot.graph.output_at(frame)].within(shot.script.canvas))
+  io.write_stdout(report.affected_output(shot.script, shot.graph, regions))
+  print_work(shot, needs)
+}
+
+fn print_work(shot: Shot, needs: [Need]) {
+  io.write_stdout(report.work(shot.script, shot.graph, needs))
+  Console.print("This takes {report.summary(needs, shot.full_plan())}.")
 }
 
 fn chosen_frames(script: Script, option: Str?) -> Frames {

@@ -3,6 +3,7 @@ import unicode
 import ./graph { Graph }
 import ./notation { Frame, Frames, frames_text, rect_text }
 import ./plan { Need }
+import ./rect { Rect }
 import ./region { Region }
 import ./script { Script }
 
@@ -18,6 +19,17 @@ pub fn work(script: Script, graph: Graph, needs: [Need]) -> Text {
   }
 
   layout("step", by_step.reversed().flat_map(rows => rows))
+}
+
+// Lists the affected rectangles of each output frame.
+pub fn affected_output(script: Script, graph: Graph, affected: [Region]) -> Text {
+  name = script.steps[script.steps.size - 1].name
+  var rows = List<Row>()
+  for frame in script.frames.list() {
+    add_row(edit rows, name, frame, affected[graph.output_at(frame)].within(script.canvas))
+  }
+
+  if rows.is_empty() { "No output is affected.\n\n" } else { layout("affected", rows) }
 }
 
 pub fn summary(needs: [Need], full: [Need]) -> Text {
@@ -55,15 +67,17 @@ fn Row.frames_text(self) -> Text {
   "{frames_text(@frames)} every {@spacing}"
 }
 
+// Each table ends with a blank line.
 fn layout(heading: Str, rows: [Row]) -> Text {
+  if rows.is_empty() { return "" }
   var cells: List<List<Text>> = [[heading, "frames", "rectangles"]]
   for row in rows { cells.push([row.name, row.frames_text(), row.rects]) }
-  unicode.format_table(cells, [])
+  unicode.format_table(cells, []) + "\n"
 }
 
 test "frames with the same rectangles share a row" {
-  var region = Region(), rows = List<Row>()
-  region.add(notation.read_size("2x2") else panic("not a size"))
+  region = Region.of(Rect.sized(2, 2))
+  var rows = List<Row>()
   for frame in [1, 2, 3, 5, 7, 9, 10, 20] { add_row(edit rows, "a", Frame(frame), region) }
   expect rows.map(row => row.frames_text()) == ["1-3", "5-9 every 2", "10, 20"]
 }

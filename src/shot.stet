@@ -7,6 +7,7 @@ import ./notation { Frame, Frames }
 import ./parse { parse }
 import ./plan { Need, Request, plan }
 import ./rect { Rect }
+import ./region { Region }
 import ./script { Script }
 
 // Something that's wrong in one of the user's files.
@@ -32,6 +33,16 @@ pub fn Shot.plan(self, frames: Frames, rect: Rect) -> List<Need> {
 }
 
 pub fn Shot.full_plan(self) -> List<Need> { @plan(@script.frames, @script.canvas) }
+
+// Plans the given region of each output frame.
+pub fn Shot.plan_regions(self, region_at: fn(Frame) -> Region) -> List<Need> {
+  var requests = List<Request>()
+  for frame in @script.frames.list() {
+    for rect in region_at(frame).rects { requests.push(@request(frame, rect)) }
+  }
+
+  plan(@graph, requests)
+}
 
 pub fn Shot.source_path(self, file: Str) -> Path {
   @folder.inside(file) else fail BadInput { message: "{file} isn't within the script's folder" }
