@@ -1,0 +1,105 @@
+// Finds the patches in which two versions of the sources differ.
+import ./affected { Patches, differ_only_in, is_patched }
+import ./image { Image }
+import ./meaning { Footage, source_level }
+import ./pixel { Channel }
+import ./rect { Rect, covers }
+import ./region { Region }
+
+// Beyond this, nearby patches are joined, so that scattered grain doesn't make a rectangle a speck.
+const max_patches = 32
+
+// A file that's unchanged has no entry.
+pub fn find_patches(before: Footage, after: Footage) -> Patches {
+  claim differ_only_in(before, after, result)
+
+  var patches = Patches()
+  for file, image in after {
+    invariant every done: Text {
+      if after.has(done) and not _rest.has(done) { is_covered(before, after, patches, done) }
+    }
+
+    region = if before.get(file) is some(earlier) {
+      difference(earlier, image)
+    } else {
+      Region.of(image.rect)
+    }
+
+    if not region.is_empty() { patches[file] = region }
+  }
+
+  for file, image in before {
+    invariant every done: Text {
+      if after.has(done) or not _rest.has(done) { is_covered(before, after, patches, done) }
+    }
+
+    if not after.has(file) { patches[file] = Region.of(image.rect) }
+  }
+
+  patches
+}
+
+spec fn is_covered(before: Footage, after: Footage, patches: Patches, file: Str) -> Bool {
+  every channel: Channel, x: Int, y: Int {
+    is_patched(patches, file, x, y)
+      or source_level(before, file, channel, x, y) == source_level(after, file, channel, x, y)
+  }
+}
+
+fn difference(before: Image, after: Image) -> Region {
+  claim every x: Int, y: Int { result.has(x, y) or agree_at(before, after, x, y) }
+
+  both = before.rect.hull(after.rect)
+  var boxes = List<Rect>()
+  for y in both.top..both.bottom {
+    invariant every i: Int, j: Int {
+      j >= y or covers(boxes, i, j) or agree_at(before, after, i, j)
+    }
+
+    for x in both.left..both.right {
+      invariant every i: Int, j: Int {
+        j > y or (j == y and i >= x) or covers(boxes, i, j) or agree_at(before, after, i, j)
+      }
+
+      if before.at(x, y) != after.at(x, y) { absorb(edit boxes, Rect.sized(1, 1).moved(x, y)) }
+    }
+  }
+
+  var region = Region()
+  for at, box in boxes {
+    invariant every x: Int, y: Int { region.has(x, y) == covers(boxes[..at], x, y) }
+
+    region.add(box)
+  }
+
+  region
+}
+
+spec fn agree_at(before: Image, after: Image, x: Int, y: Int) -> Bool {
+  every channel: Channel { before.level(channel, x, y) == after.level(channel, x, y) }
+}
+
+// Adds a changed pixel, and joins the boxes that it touches.
+fn absorb(edit boxes: List<Rect>, dot: Rect) {
+  claim every x: Int, y: Int {
+    if covers(old boxes, x, y) or dot.has(x, y) { covers(boxes, x, y) }
+  }
+
+  var joined = dot
+  loop {
+    invariant every x: Int, y: Int {
+      if covers(old boxes, x, y) or dot.has(x, y) { covers(boxes, x, y) or joined.has(x, y) }
+    }
+
+    at = box_to_join(boxes, joined) else break
+    joined = joined.hull(boxes.remove(at))
+  }
+
+  boxes.push(joined)
+}
+
+fn box_to_join(boxes: [Rect], new: Rect) -> Size? {
+  touching = boxes.find_last_where(box => box.overlaps(new.grown(1)))
+  if touching is not none or boxes.size < max_patches { return touching }
+  boxes.find_min_by(box => box.hull(new).area() - box.area())
+}

@@ -1,0 +1,36 @@
+import ./model { places }
+import ./pixel { Pixel }
+
+fn gray(level: u8) -> Pixel { Pixel.from_straight(level, level, level, 255) }
+
+fn flat(width: Int, height: Int) -> Image {
+  Image.drawn(Rect.sized(width, height), (_, _) => gray(0))
+}
+
+test "each separate stroke gets a tight box" {
+  rows = ["...#....#", ".#####...", "#######..", ".........", "..#......"]
+  painted = Image.drawn(Rect.sized(9, 5), (x, y) => gray(u8(rows[y][x] == '#')))
+  expect difference(flat(9, 5), painted).rects.sorted_by(rect => (rect.top, rect.left))
+    == [Rect.sized(7, 3), Rect.sized(1, 1).moved(8, 0), Rect.sized(1, 1).moved(2, 4)]
+}
+
+test "a new size changes the pixels that came or went" {
+  expect difference(flat(3, 2), flat(5, 2)).rects == [Rect.sized(2, 2).moved(3, 0)]
+  expect difference(flat(3, 2), flat(3, 1)).rects == [Rect.sized(3, 1).moved(0, 1)]
+}
+
+test "hundreds of specks are covered by a few rectangles" {
+  specks = Image.drawn(Rect.sized(60, 60), (x, y) => gray(u8(x % 3 == 0 and y % 3 == 0)))
+  rects = difference(flat(60, 60), specks).rects
+  expect rects.size <= max_patches
+  for (x, y) in places(Rect.sized(20, 20)) {
+    expect rects.any(rect => rect.contains(Rect.sized(1, 1).moved(3 * x, 3 * y)))
+  }
+}
+
+test "only files that differ have patches" {
+  before: Footage =
+    Map.of_pairs([("same", flat(1, 1)), ("wider", flat(1, 1)), ("gone", flat(1, 1))])
+  after: Footage = Map.of_pairs([("same", flat(1, 1)), ("wider", flat(2, 1)), ("new", flat(1, 1))])
+  expect find_patches(before, after).keys() == ["wider", "new", "gone"]
+}
