@@ -5,7 +5,7 @@ import system
 import ./affected { affected }
 import ./notation { Frames, frames_text, rect_text }
 import ./netpbm
-import ./output { OutputFolder }
+import ./output { OutputFolder, Record }
 import ./plan { Need }
 import ./rect { Rect }
 import ./region { Region }
@@ -13,12 +13,14 @@ import ./render { Renderer }
 import ./report
 import ./script { Script, file_at }
 import ./shot { BadInput, Shot, decode_sources }
+import ./update { Update }
 
 // Renders a compositing script, and computes only the pixels that are needed.
 type Command =
   | plan(script: cli.File, PlanOptions)  // list the frames and rectangles that each step needs
   | render(script: cli.File, RenderOptions)  // render the shot, or a part of it
   | affected(script: cli.File, source: Text, AffectedOptions)  // list what a patch would affect
+  | update(script: cli.File, UpdateOptions)  // redo just what edits to the sources have affected
 
 data PlanOptions {
   frames: Text?,  // only these frames, such as 7 or 7-12
@@ -36,7 +38,13 @@ data AffectedOptions {
   frames: Text?,  // the frames of the source that change, if not all
 }
 
+data UpdateOptions {
+  out: cli.File,  // the folder that the shot was rendered to
+  dry_run: Bool,  // list what would be redone, and save nothing
+}
+
 Command is cli.Cli
+UpdateOptions is cli.Cli { out as "--out FOLDER" }
 AffectedOptions is cli.Cli { patch as "--patch WxH+X+Y", frames as "--frames FIRST-LAST" }
 
 RenderOptions is cli.Cli {
@@ -68,6 +76,7 @@ fn run(command: Command) {
     :plan(script, options) => print_plan(open(script), options)
     :render(script, options) => render_frames(open(script), options)
     :affected(script, source, options) => print_affected(open(script), source, options)
+    :update(script, options) => update_frames(open(script), options)
   }
 }
 
@@ -85,12 +94,16 @@ fn render_frames(shot: Shot, options: RenderOptions) {
   frames = chosen_frames(shot.script, options.frames)
   rect = chosen_rect(shot.script, options.region)
   needs = shot.plan(frames, rect)
-  footage = decode_sources(shot.read_sources(needs))
+  sources = shot.read_sources(needs)
+  footage = decode_sources(sources)
   var renderer = Renderer(shot.graph, footage, needs)
   if options.out is some(out) {
     folder = OutputFolder.open(out.path(), shot)
-    for frame in frames.list() {
-      folder.save(frame, renderer.render(shot.request(frame, rect)))
+    _lock = folder.lock()
+    digests =
+      frames.list().map(frame => folder.save(frame, renderer.render(shot.request(frame, rect))))
+    if frames == shot.script.frames and rect == shot.script.canvas {
+      folder.save_record(Record { script: shot.text, sources, digests })
     }
   } else {
     for frame in frames.list() {
@@ -102,6 +115,21 @@ fn render_frames(shot: Shot, options: RenderOptions) {
   io.print_error("Computed {report.summary(needs, shot.full_plan())}.")
 }
 
+fn update_frames(shot: Shot, options: UpdateOptions) {
+  claim if options.dry_run { io.save never called and io.make_folders never called }
+
+  folder = OutputFolder.open(options.out.path(), shot)
+  _lock = if options.dry_run { none } else { some(folder.lock()) }
+  update = Update.prepare(shot, folder)
+  needs = shot.plan_regions(update.stale)
+
+  // The listing comes last, so that a closed pipe can't cut the update short.
+  listing = update.explanation + report.affected_output(shot.script, update.stale)
+  if not options.dry_run { update.apply(shot, folder, needs) }
+  io.write_stdout(listing)
+  print_work(shot, needs)
+}
+
 fn print_affected(shot: Shot, source: Str, options: AffectedOptions) {
   :source(pattern) = shot.script.steps.first_where(step => step.name == source)?.op
     else fail BadOption { message: "the script has no source named {source}" }
@@ -109,11 +137,9 @@ fn print_affected(shot: Shot, source: Str, options: AffectedOptions) {
     else fail BadOption { message: "--patch has to be WxH+X+Y" }
   frames = chosen_frames(shot.script, options.frames)
   patches = Map.of(frames.list(), frame => (file_at(pattern, frame), Region.of(patch)))
-  regions = affected(shot.graph, patches)
-  needs =
-    shot.plan_regions(frame => regions[shot.graph.output_at(frame)].within(shot.script.canvas))
-  io.write_stdout(report.affected_output(shot.script, shot.graph, regions))
-  print_work(shot, needs)
+  regions = shot.output_regions(affected(shot.graph, patches))
+  io.write_stdout(report.affected_output(shot.script, regions))
+  print_work(shot, shot.plan_regions(regions))
 }
 
 fn print_work(shot: Shot, needs: [Need]) {

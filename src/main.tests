@@ -128,3 +128,86 @@ test "affected follows a patch through the frames that hold it" with scenarios {
       == refused(2, "--patch has to be WxH+X+Y")
   })
 }
+
+fn render_shot() {
+  expect run_command("render shot/a.comp --out out").exit_code == 0
+}
+
+fn update_shot() -> Text { run_command("update shot/a.comp --out out").stdout }
+
+fn expect_fresh_frames() {
+  expect run_command("render shot/a.comp --out fresh").exit_code == 0
+  for frame in 1..=4 {
+    expect grays("out/000{frame}.ppm") == grays("fresh/000{frame}.ppm")
+  }
+}
+
+test "update finds a changed patch, lists what it affects and redoes that" with scenarios {
+  with_shot(() => {
+    render_shot()
+    write_file("shot/dot4.pgm", "P2 1 1 255 201")
+    listing = printed("""
+      changed   rectangles
+      dot4.pgm  1x1+0+0
+
+      affected  frames  rectangles
+      out       4       1x1+3+1
+
+      step  frames  rectangles
+      out   4       1x1+3+1
+      slid  4       1x1+3+1
+      dot   4       1x1+0+0
+      sky   1       1x1+3+1
+
+      This takes 4 of the 92 pixels that a full render computes (4.3%).
+      """)
+
+    expect run_command("update shot/a.comp --out out --dry-run") == listing
+    expect grays("out/0004.ppm") == [1, 2, 3, 4, 5, 6, 7, 200]
+    expect run_command("update shot/a.comp --out out") == listing
+    expect grays("out/0004.ppm") == [1, 2, 3, 4, 5, 6, 7, 201]
+    expect update_shot().starts_with("No source has changed.\n\nNo output is affected.")
+  })
+}
+
+test "a frame that's missing or was painted on is redone whole" with scenarios {
+  with_shot(() => {
+    render_shot()
+    remove_file("out/0001.ppm")
+    write_file("out/0002.ppm", "P6\n4 2\n255\n{"x".repeat(24)}")
+    listing = update_shot()
+    expect listing.contains("2 frames are missing or altered")
+      and listing.contains("out       1-2     4x2+0+0\n\n")
+    expect_fresh_frames()
+  })
+}
+
+test "a new comment changes nothing, and a new step changes everything" with scenarios {
+  with_shot(() => {
+    render_shot()
+    write_file("shot/a.comp", "// Final.\n{script_text}")
+    expect update_shot().contains("(0.0%)")
+    write_file("shot/a.comp", "{script_text}\nsoft = blur out by 1")
+    expect update_shot().starts_with("The script has changed, so everything is rendered.")
+    expect_fresh_frames()
+  })
+}
+
+test "with no usable record, update renders everything" with scenarios {
+  with_shot(() => {
+    if each(false, true) { write_file("out/render.record", "junk") }
+    expect update_shot().starts_with("The folder has no usable record, so everything is rendered.")
+    expect_fresh_frames()
+  })
+}
+
+test "frames from a trial render are redone once the trial is undone" with scenarios {
+  with_shot(() => {
+    render_shot()
+    write_file("shot/dot1.pgm", "P2 1 1 255 50")
+    expect run_command("render shot/a.comp --out out --frames 2").exit_code == 0
+    write_file("shot/dot1.pgm", "P2 1 1 255 100")
+    expect update_shot().contains("1 frame is missing or altered")
+    expect_fresh_frames()
+  })
+}

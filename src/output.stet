@@ -1,10 +1,22 @@
 // The folder that frames are saved in. No other module writes files.
+import bytes { Bytes }
 import io
+import xxh
 import ./image { Image }
 import ./netpbm
 import ./notation { Frame, rect_text }
 import ./rect { Rect }
-import ./shot { BadInput, Shot }
+import ./shot { BadInput, Shot, SourceFiles }
+
+// Says that this script and these sources give frames with these digests, in order. That stays true
+// whatever happens to the folder, so a frame that still has its digest is safe to build on.
+pub data Record { script: Text, sources: SourceFiles, digests: List<Digest> }
+
+Record is Bytes { is_saved = true }
+
+pub type Digest = u64
+
+const record_name = "render.record"
 
 pub type OutputFolder { path: Path, canvas: Rect }
 
@@ -16,12 +28,41 @@ pub fn OutputFolder.open(path: Path, shot: Shot) -> OutputFolder {
     }
   }
 
-  io.make_folders(path)
   OutputFolder { path, canvas: shot.script.canvas }
 }
 
-pub fn OutputFolder.save(self, frame: Frame, image: Image) {
-  io.save(@frame_path(frame, image.rect), netpbm.encode(image))
+// Makes the folder if it's missing, and waits until no other run is writing there.
+pub fn OutputFolder.lock(self) -> io.Lock {
+  io.make_folders(@path)
+  io.lock("{@path}/")
+}
+
+pub fn OutputFolder.save(self, frame: Frame, image: Image) -> Digest {
+  contents = netpbm.encode(image)
+  io.save(@frame_path(frame, image.rect), contents)
+  xxh.xxh64(contents)
+}
+
+// Returns none if the frame is missing, or isn't the one that has this digest.
+pub fn OutputFolder.read_intact(self, frame: Frame, digest: Digest) -> List<u8>? {
+  contents = io.read(@frame_path(frame, @canvas)) catch io.Error { reason: :missing, .. } {
+    return none
+  }
+
+  if xxh.xxh64(contents) == digest { contents } else { none }
+}
+
+pub fn OutputFolder.save_record(self, record: Record) {
+  io.save("{@path}/{record_name}", bytes.encode(record))
+}
+
+// Returns none if the record is missing or damaged.
+pub fn OutputFolder.read_record(self) -> Record? {
+  contents = io.read("{@path}/{record_name}") catch io.Error { reason: :missing, .. } {
+    return none
+  }
+
+  bytes.try_decode<Record>(contents)
 }
 
 // A part of a frame has its rectangle in its name, so that it can't be taken for the whole.

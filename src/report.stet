@@ -1,5 +1,6 @@
 // The tables that show what's computed and what has changed.
 import unicode
+import ./affected { Patches }
 import ./graph { Graph }
 import ./notation { Frame, Frames, frames_text, rect_text }
 import ./plan { Need }
@@ -22,14 +23,24 @@ pub fn work(script: Script, graph: Graph, needs: [Need]) -> Text {
 }
 
 // Lists the affected rectangles of each output frame.
-pub fn affected_output(script: Script, graph: Graph, affected: [Region]) -> Text {
+pub fn affected_output(script: Script, regions: [Region]) -> Text {
   name = script.steps[script.steps.size - 1].name
   var rows = List<Row>()
-  for frame in script.frames.list() {
-    add_row(edit rows, name, frame, affected[graph.output_at(frame)].within(script.canvas))
-  }
+  for at, frame in script.frames.list() { add_row(edit rows, name, frame, regions[at]) }
 
   if rows.is_empty() { "No output is affected.\n\n" } else { layout("affected", rows) }
+}
+
+pub fn changed_sources(patches: Patches) -> Text {
+  if patches.is_empty() { return "No source has changed.\n\n" }
+  var cells: List<List<Text>> = [["changed", "rectangles"]]
+  for file, region in patches { cells.push([file, region_text(region)]) }
+  unicode.format_table(cells, []) + "\n"
+}
+
+pub fn lost_frames(count: Int) -> Text {
+  if count == 0 { return "" }
+  "{count.with_noun("frame is", "frames are")} missing or altered, and so rendered whole.\n\n"
 }
 
 pub fn summary(needs: [Need], full: [Need]) -> Text {
@@ -59,6 +70,10 @@ fn add_row(edit rows: List<Row>, name: Str, frame: Frame, region: Region) {
   }
 
   rows.push(Row { name, frames: Frames { first: frame, last: frame }, rects })
+}
+
+fn region_text(region: Region) -> Text {
+  region.rects.sorted_by(rect => (rect.top, rect.left)).map(rect => rect_text(rect)).join(" ")
 }
 
 fn Row.frames_text(self) -> Text {

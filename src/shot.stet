@@ -16,12 +16,12 @@ pub data BadInput { message: Text }
 // The contents of source files, by their names in the script.
 pub type SourceFiles = Map<Text, List<u8>>
 
-pub data Shot { script: Script, graph: Graph, folder: Path }
+pub data Shot { text: Text, script: Script, graph: Graph, folder: Path }
 
 pub fn Shot.open(path: Path, name: Str, folder: Path) -> Shot {
   text = io.read_text(path)
   script = parse(text) catch e { fail BadInput { message: "{name}:{e.line}: {e.message}" } }
-  Shot { script, graph: Graph(script), folder }
+  Shot { text, script, graph: Graph(script), folder }
 }
 
 pub fn Shot.request(self, frame: Frame, rect: Rect) -> Request {
@@ -34,11 +34,16 @@ pub fn Shot.plan(self, frames: Frames, rect: Rect) -> List<Need> {
 
 pub fn Shot.full_plan(self) -> List<Need> { @plan(@script.frames, @script.canvas) }
 
-// Plans the given region of each output frame.
-pub fn Shot.plan_regions(self, region_at: fn(Frame) -> Region) -> List<Need> {
+// Given a region for each node, returns what each output frame shows of it.
+pub fn Shot.output_regions(self, regions: [Region]) -> List<Region> {
+  @script.frames.list().map(frame => regions[@graph.output_at(frame)].within(@script.canvas))
+}
+
+// Plans a region of each output frame.
+pub fn Shot.plan_regions(self, regions: [Region]) -> List<Need> {
   var requests = List<Request>()
-  for frame in @script.frames.list() {
-    for rect in region_at(frame).rects { requests.push(@request(frame, rect)) }
+  for at, frame in @script.frames.list() {
+    for rect in regions[at].rects { requests.push(@request(frame, rect)) }
   }
 
   plan(@graph, requests)
