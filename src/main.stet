@@ -119,7 +119,7 @@ fn update_frames(shot: Shot, options: UpdateOptions) {
   claim if options.dry_run { io.save never called and io.make_folders never called }
 
   folder = OutputFolder.open(options.out.path(), shot)
-  _lock = if options.dry_run { none } else { some(folder.lock()) }
+  _lock = if options.dry_run { folder.lock_to_read() } else { some(folder.lock()) }
   update = Update.prepare(shot, folder)
   needs = shot.plan_regions(update.stale)
 

@@ -1,5 +1,8 @@
 // These tests run the real main on a simulated machine.
-import server/scenarios { CommandResult, read_file_bytes, remove_file, run_command, write_file }
+import server/scenarios {
+  CommandResult, check_concurrent, read_file_bytes, remove_file, run_command, write_file,
+}
+import ./image { Image }
 import ./model
 
 const script_text = """
@@ -196,6 +199,7 @@ test "a new comment changes nothing, and a new step changes everything" with sce
 test "with no usable record, update renders everything" with scenarios {
   with_shot(() => {
     if each(false, true) { write_file("out/render.record", "junk") }
+    expect run_command("update shot/a.comp --out out --dry-run").stdout.contains("(100.0%)")
     expect update_shot().starts_with("The folder has no usable record, so everything is rendered.")
     expect_fresh_frames()
   })
@@ -209,5 +213,78 @@ test "frames from a trial render are redone once the trial is undone" with scena
     write_file("shot/dot1.pgm", "P2 1 1 255 100")
     expect update_shot().contains("1 frame is missing or altered")
     expect_fresh_frames()
+  })
+}
+
+type Place = Int where 0 <= it <= 4
+type Side = Int where 1 <= it <= 3
+
+// A patch that's painted on one frame of the walk, or else on the still.
+data Stroke { walk: model.Frame?, left: Place, top: Place, width: Side, height: Side }
+
+test "after each round of edits, an update gives the model's frames" (
+  shot: model.Shot,
+  rounds: [[Stroke; 2]; 2],
+) with scenarios {
+  scenarios.run(main, autostart: false, files: [("shot/a.comp", shot.text())], () => {
+    var footage = shot.footage()
+    save_sources(edit footage)
+    render_shot()
+    for round, strokes in rounds {
+      for stroke in strokes {
+        file = if stroke.walk is some(frame) { "walk{frame}" } else { "still" }
+        patch = Rect.sized(stroke.width, stroke.height).moved(stroke.left, stroke.top)
+        footage[file].paste(model.noise(patch, 9000 + round))
+      }
+
+      save_sources(edit footage)
+      listing = update_shot()
+      expect listing.contains("This takes") and not listing.contains("rendered")
+      var slow = model.Model(shot, footage)
+      for frame in model.first_frame..=model.last_frame {
+        saved = netpbm.decode(read_file_bytes("out/000{frame}.ppm") else [])
+        for (x, y) in model.places(Rect.sized(model.width, model.height)) {
+          expect model.levels(saved.at(x, y))[..3] == slow.output(frame, x, y)[..3]
+        }
+      }
+    }
+  })
+}
+
+// PPM has no alpha, so this also makes the images opaque.
+fn save_sources(edit footage: Map<Text, Image>) {
+  for file in footage.keys() {
+    contents = netpbm.encode(footage[file])
+    write_file("shot/{file}", contents)
+    footage[file] = netpbm.decode(contents)
+  }
+}
+
+test "after a run that's cut short, an update is right even if the edit was undone" with scenarios {
+  set_time_limit(120s)
+  with_shot(() => {
+    render_shot()
+    write_file("shot/dot1.pgm", "P2 1 1 255 50")
+    command = each("update", "render")
+    _ = simulate(() => run_command("{command} shot/a.comp --out out"))
+    write_file("shot/dot1.pgm", "P2 1 1 255 {each(50, 100)}")
+    expect run_command("update shot/a.comp --out out").exit_code == 0
+    expect_fresh_frames()
+  })
+}
+
+table Concurrent | arguments: Str {
+  update         | "update shot/a.comp --out out"
+  dry_run        | "update shot/a.comp --out out --dry-run"
+  other_script   | "render shot/b.comp --out out"
+}
+
+test "two runs on one folder act as if one ran after the other" with scenarios {
+  set_time_limit(120s)
+  with_shot(() => {
+    render_shot()
+    write_file("shot/b.comp", "{script_text}\nsoft = blur out by 1")
+    write_file("shot/dot1.pgm", "P2 1 1 255 50")
+    check_concurrent(each(Concurrent.all).arguments, each(Concurrent.all).arguments)
   })
 }

@@ -37,6 +37,11 @@ pub fn OutputFolder.lock(self) -> io.Lock {
   io.lock("{@path}/")
 }
 
+// Waits in the same way, but makes nothing. A missing folder needs no lock.
+pub fn OutputFolder.lock_to_read(self) -> io.Lock? {
+  io.lock("{@path}/", shared: true) catch io.Error { reason: :missing, .. } { return none }
+}
+
 pub fn OutputFolder.save(self, frame: Frame, image: Image) -> Digest {
   contents = netpbm.encode(image)
   io.save(@frame_path(frame, image.rect), contents)
