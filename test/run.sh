@@ -18,9 +18,31 @@ expect_text() {
   grep -qF -- "$2" "$1" || { echo "expected '$2' in $1, but got: $(cat "$1")"; exit 1; }
 }
 
-printf 'size 2x1\nframes 1-9\na = source a.pgm\nb = blur a by 1\n' > shot.comp
-expect_exit 0 "$PROGRAM" plan shot.comp
-expect_text out '4x3-1-1'
+# The examples in README.md.
+cp -R "$(dirname "$0")/../demo" demo
+expect_exit 0 "$PROGRAM" plan demo/shot.comp --frames 9 --region 8x4+24+10
+expect_text out 'drawing      5       8x4-1+0'
+
+expect_exit 0 "$PROGRAM" render demo/shot.comp --frames 9 --region 4x2+26+12
+expect_text out '156 74 107  255 255 255  255 255 255  156 74 107'
+
+expect_exit 0 "$PROGRAM" affected demo/shot.comp drawing --frames 3 --patch 2x1+0+2
+expect_text out 'final     4       2x1+10+12'
+
+expect_exit 0 "$PROGRAM" render demo/shot.comp --out frames
+cp demo/retake.pgm demo/bird/5.pgm
+expect_exit 0 "$PROGRAM" update demo/shot.comp --out frames
+expect_text out 'This takes 399 of the 80,544 pixels'
+expect_exit 0 "$PROGRAM" render demo/shot.comp --out fresh
+diff -r frames fresh
+
+# A link can't take a source out of the script's folder, or lead a frame onto a source.
+cp demo/dusk.ppm dusk.ppm
+ln -sf ../demo/dusk.ppm frames/0001.ppm
+expect_exit 1 "$PROGRAM" render demo/shot.comp --out frames
+cmp demo/dusk.ppm dusk.ppm
+ln -sf ../dusk.ppm demo/dusk.ppm
+expect_exit 1 "$PROGRAM" render demo/shot.comp
 
 expect_exit 1 "$PROGRAM" plan missing
 expect_text err 'no such file or folder'
