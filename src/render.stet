@@ -68,14 +68,15 @@ fn Renderer.finish_next_node(edit self) {
   id = @finished.size
   need = @needs[id]
   var images = List<Image>()
-  for rect in need.region.rects {
+  for at, rect in need.region.rects {
+    invariant images.size == at and every i in 0..at { images[i].rect == need.region.rects[i] }
     invariant @finished.size == id and all_match(@finished, @graph.nodes, @footage)
     invariant every tile in images { matches(tile, @graph.nodes, @footage, id) }
 
     images.push(compute(@graph.nodes, @footage, edit @finished, id, rect))
   }
 
-  @computed.append(need.region.rects.map(rect => Request { node: id, rect }))
+  @computed.append(images.map(tile => Request { node: id, rect: tile.rect }))
   @finished.push(Tiles { images, reads_left: need.reads })
 }
 
