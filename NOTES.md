@@ -11,3 +11,17 @@
 4. Only the frames and rectangles that my request needs are computed.
 5. After an update, my frames are exactly what a fresh render would give, even if an earlier run was cut short.
 6. My source files are never written to.
+
+## Other rules
+- Pixels have 8 bits a channel, with color premultiplied by alpha. Each step rounds to the nearest level, and a matte's brightness rounds down. Deeper sources are scaled to 8 bits as they're read.
+- Steps aren't cropped to the frame, so pixels that are shifted out of it can be blurred or shifted back in.
+- What's needed and what's affected go by geometry, and not by what the pixels hold. A rectangle counts even where it's clear, masked out or hidden by another layer.
+- Numbers in scripts and options have at most six digits. There's no other limit on size, so a huge blur can run out of memory. `plan` shows the sizes without computing them.
+- `--frames` and `--region` have to lie within the shot, and so do a hold's frames. `--patch` can lie anywhere.
+- Only the source files that a request needs have to exist, and they're all read before any frame is saved.
+- A source can't be a link that leaves the script's folder, and the output folder can't hold a source at any depth.
+- A saved region has its rectangle in its name, as in 0004.2x1+2+1.ppm. `update` leaves those alone, and no command removes a file.
+- Only a render of the whole shot, or an update, writes render.record.
+- `update` renders everything if there's no usable record, or if the script has changed in more than comments and spacing. It renders a frame whole if that's missing or was altered, so retouching an output frame doesn't last.
+- A patch that `update` finds is the box around changed pixels that touch. Past 32 in one file, nearby ones are joined.
+- Runs that share an output folder wait their turn.
