@@ -91,7 +91,6 @@ pub fn blurred(image: Image, rect: Rect, radius: Size) -> Image {
     invariant every j in 0..rows.size { is_blurred_row(rows[j], image, rect, rect.top + j, radius) }
 
     add_row(edit columns, image, left, y + radius)
-    prove are_column_sums(columns, image, left, y - radius, y + radius + 1)
     row = window_means(columns, radius)
     proof means_are_blurred(row, columns, image, rect, y, radius)
     rows.push(row)

@@ -66,11 +66,7 @@ fn difference(before: Image, after: Image) -> Region {
   }
 
   var region = Region()
-  for at, box in boxes {
-    invariant every x: Int, y: Int { region.has(x, y) == covers(boxes[..at], x, y) }
-
-    region.add(box)
-  }
+  for box in boxes { region.add(box) }
 
   region
 }
@@ -87,10 +83,6 @@ fn absorb(edit boxes: List<Rect>, dot: Rect) {
 
   var joined = dot
   loop {
-    invariant every x: Int, y: Int {
-      if covers(old boxes, x, y) or dot.has(x, y) { covers(boxes, x, y) or joined.has(x, y) }
-    }
-
     at = box_to_join(boxes, joined) else break
     joined = joined.hull(boxes.remove(at))
   }

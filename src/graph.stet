@@ -47,7 +47,6 @@ pub fn Graph.new(script: Script) -> Graph {
   var nodes = List<Node>(), sheet = List<List<NodeId>>()
   for frame in script.frames.first..script.frames.last + 1 {
     invariant are_in_order(nodes) and sheet.size == frame - script.frames.first
-    invariant follow_script(script, nodes, sheet)
 
     sheet.push(unroll_frame(script, edit nodes, sheet))
   }
@@ -73,9 +72,6 @@ fn unroll_frame(script: Script, edit nodes: List<Node>, earlier: [List<NodeId>])
   var row = List<NodeId>()
   for step in 0..script.steps.size {
     invariant are_in_order(nodes) and (old nodes).is_prefix_of(nodes) and row.size == step
-    invariant every done in 0..step {
-      is_right_node(script, nodes, earlier, row[..done], row[done])
-    }
 
     row.push(next_node(script, edit nodes, earlier, row))
   }

@@ -26,7 +26,6 @@ pub fn plan(graph: Graph, requests: [Request]) -> List<Need> {
 
   // Readers come after their inputs, so a node's region is complete by the time that it's reached.
   for reader in reverse 0..graph.nodes.size {
-    invariant needs.size == graph.nodes.size
     invariant every id in 0..needs.size {
       every x: Int, y: Int {
         needs[id].region.has(x, y)

@@ -29,7 +29,6 @@ pub fn Region.add(edit self, rect: Rect) {
 
   pieces = uncovered(rect, @rects)
   for at, piece in pieces {
-    invariant are_disjoint(@rects)
     invariant every x: Int, y: Int {
       covers(@rects, x, y) == ((old self).has(x, y) or covers(pieces[..at], x, y))
     }
@@ -38,7 +37,6 @@ pub fn Region.add(edit self, rect: Rect) {
       spec x = max(held.left, piece.left)
       spec y = max(held.top, piece.top)
       prove if piece.has(x, y) { covers(pieces, x, y) and not covers(pieces[..at], x, y) }
-      prove if held.has(x, y) { covers(@rects, x, y) }
     }
 
     push_joined(edit @rects, piece)
@@ -70,13 +68,7 @@ pub fn Region.grown(self, by: Size) -> Region {
   claim every p: Point { result.has(p.x, p.y) == @is_near(p.x, p.y, by) }
 
   var grown = Region()
-  for at, rect in @rects {
-    invariant every p: Point {
-      grown.has(p.x, p.y) == any done in @rects[..at] { done.is_near(p.x, p.y, by) }
-    }
-
-    grown.add(rect.grown(by))
-  }
+  for rect in @rects { grown.add(rect.grown(by)) }
 
   grown
 }
@@ -106,7 +98,7 @@ pub fn uncovered(whole: Rect, rects: [Rect]) -> List<Rect> {
 
   var pieces: List<Rect> = [whole]
   for at, hole in rects {
-    invariant are_disjoint(pieces)
+    // The pieces are what's left of the whole, once the holes so far are cut out.
     invariant every x: Int, y: Int {
       covers(pieces, x, y) == (whole.has(x, y) and not covers(rects[..at], x, y))
     }
@@ -127,13 +119,8 @@ fn cut_out(pieces: [Rect], hole: Rect) -> List<Rect> {
 
   var rest = List<Rect>()
   for at, piece in pieces {
-    invariant are_disjoint(rest)
     invariant every kept in rest {
       every later in pieces[at..] { not kept.overlaps(later) }
-    }
-
-    invariant every x: Int, y: Int {
-      covers(rest, x, y) == (covers(pieces[..at], x, y) and not hole.has(x, y))
     }
 
     rest.append(piece.minus(hole))
@@ -153,11 +140,6 @@ fn push_joined(edit rects: List<Rect>, piece: Rect) {
 
   var joined = piece
   loop {
-    invariant are_disjoint(rects) and every rect in rects { not rect.overlaps(joined) }
-    invariant every x: Int, y: Int {
-      (covers(rects, x, y) or joined.has(x, y)) == (covers(old rects, x, y) or piece.has(x, y))
-    }
-
     at = rects.find_where(rect => rect.abuts(joined)) else break
     joined = joined.hull(rects.remove(at))
   }

@@ -53,11 +53,7 @@ pub fn Renderer.render(edit self, request: Request) -> Image {
   claim identical(@graph, old @graph) and identical(@footage, old @footage)
   claim result.rect == request.rect and matches(result, @graph.nodes, @footage, request.node)
 
-  while @finished.size <= request.node {
-    invariant identical(@graph, old @graph) and identical(@footage, old @footage)
-
-    @finish_next_node()
-  }
+  while @finished.size <= request.node { @finish_next_node() }
 
   gather(edit @finished[request.node], request.rect)
 }
@@ -70,8 +66,6 @@ fn Renderer.finish_next_node(edit self) {
   var images = List<Image>()
   for at, rect in need.region.rects {
     invariant images.size == at and every i in 0..at { images[i].rect == need.region.rects[i] }
-    invariant @finished.size == id and all_match(@finished, @graph.nodes, @footage)
-    invariant every tile in images { matches(tile, @graph.nodes, @footage, id) }
 
     images.push(compute(@graph.nodes, @footage, edit @finished, id, rect))
   }
@@ -101,7 +95,6 @@ fn compute(
     :shift(input, by) => gather(edit finished[input], rect.moved(-by.x, -by.y)).moved(by.x, by.y)
     :blur(input, radius) => {
       image = gather(edit finished[input], rect.grown(radius))
-      prove matches(image, nodes, footage, input)
       tile = blurred(image, rect, radius)
       prove every channel: Channel, x: Int, y: Int {
         if rect.has(x, y) {
@@ -140,7 +133,6 @@ fn gather(edit tiles: Tiles, rect: Rect) -> Image {
   if not uncovered(rect, rects).is_empty() { panic("the plan covers every request") }
   var image = Image.blank(rect)
   for at, tile in tiles.images {
-    invariant image.rect == rect
     invariant every x: Int, y: Int {
       if rect.has(x, y) and covers(rects[..at], x, y) {
         any done in tiles.images[..at] { supplies(done, image, x, y) }

@@ -119,9 +119,6 @@ fn repaint(edit image: Image, edit renderer: Renderer, node: NodeId, stale: Regi
     and identical(renderer.footage, old renderer.footage)
 
   for at, rect in stale.rects {
-    invariant image.rect == old image.rect
-    invariant identical(renderer.graph, old renderer.graph)
-      and identical(renderer.footage, old renderer.footage)
     invariant every channel: Channel, x: Int, y: Int {
       image.level(channel, x, y)
         == if image.rect.has(x, y) and covers(stale.rects[..at], x, y) {

@@ -17,9 +17,6 @@ proof fn level_is_kept(
   decreases (id, 0, 0)
   claim level(nodes, before, id, channel, x, y) == level(nodes, after, id, channel, x, y)
 
-  p = Point { x, y }
-  prove not reads_a_change(nodes[id].recipe, patches, regions[..id], p.x, p.y)
-
   if nodes[id].recipe.reads_below(id) {
     match nodes[id].recipe {
       :load(_) => {}
