@@ -22,6 +22,7 @@
 - A source can't be a link that leaves the script's folder, and the output folder can't hold a source at any depth.
 - A saved region has its rectangle in its name, as in 0004.2x1+2+1.ppm. `update` leaves those alone, and no command removes a file.
 - Only a render of the whole shot, or an update, writes render.record.
+- render.record ends with a checksum. One that fails it isn't usable, and nor is one from before there was a checksum. That guards against damage and hand edits, and not against someone who forges the checksum too.
 - `update` renders everything if there's no usable record, or if the script has changed in more than comments and spacing. It renders a frame whole if that's missing or was altered, so retouching an output frame doesn't last.
 - A patch that `update` finds is the box around changed pixels that touch. Past 32 in one file, nearby ones are joined.
 - Runs that share an output folder wait their turn.

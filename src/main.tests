@@ -205,6 +205,18 @@ test "with no usable record, update renders everything" with scenarios {
   })
 }
 
+fn saved_record() -> List<u8> { read_file_bytes("out/render.record") else panic("no record") }
+
+test "a record whose copy of a source was changed can't hide that change" with scenarios {
+  with_shot(() => {
+    render_shot()
+    write_file("out/render.record", saved_record().replace("255 100", "255 101"))
+    write_file("shot/dot1.pgm", "P2 1 1 255 101")
+    expect update_shot().starts_with("The folder has no usable record, so everything is rendered.")
+    expect_fresh_frames()
+  })
+}
+
 test "frames from a trial render are redone once the trial is undone" with scenarios {
   with_shot(() => {
     render_shot()

@@ -17,6 +17,7 @@ Record is Bytes { is_saved = true }
 pub type Digest = u64
 
 const record_name = "render.record"
+const checksum_size = 8
 
 pub type OutputFolder { path: Path, canvas: Rect }
 
@@ -58,7 +59,7 @@ pub fn OutputFolder.read_intact(self, frame: Frame, digest: Digest) -> List<u8>?
 }
 
 pub fn OutputFolder.save_record(self, record: Record) {
-  io.save("{@path}/{record_name}", bytes.encode(record))
+  io.save("{@path}/{record_name}", encode_record(record))
 }
 
 // Returns none if the record is missing or damaged.
@@ -67,7 +68,22 @@ pub fn OutputFolder.read_record(self) -> Record? {
     return none
   }
 
-  bytes.try_decode<Record>(contents)
+  decode_record(contents)
+}
+
+// A record ends with a checksum. Damage to its copy of a source would usually still decode, and
+// could then hide an edit to that source.
+fn encode_record(record: Record) -> List<u8> {
+  var contents = bytes.encode(record)
+  contents.put_le64(xxh.xxh64(contents))
+  contents
+}
+
+fn decode_record(contents: [u8]) -> Record? {
+  end = contents.size - checksum_size
+  checksum = try contents.le64(end)
+  if checksum != xxh.xxh64(contents[..end]) { return none }
+  bytes.try_decode<Record>(contents[..end])
 }
 
 // A part of a frame has its rectangle in its name, so that it can't be taken for the whole.
