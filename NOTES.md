@@ -18,6 +18,7 @@
 - What's needed and what's affected go by geometry, and not by what the pixels hold. A rectangle counts even where it's clear, masked out or hidden by another layer.
 - Numbers in scripts and options have at most six digits. There's no other limit on size, so a huge blur can run out of memory. `plan` shows the sizes without computing them.
 - `--frames` and `--region` have to lie within the shot, and so do a hold's frames. `--patch` can lie anywhere.
+- `affected` applies a patch to every name of the same file, so it includes a drawing that's a link to the patched one.
 - Only the source files that a request needs have to exist, and they're all read before any frame is saved.
 - A source can't be a link that leaves the script's folder, and the output folder can't hold a source at any depth.
 - A saved region has its rectangle in its name, as in 0004.2x1+2+1.ppm. `update` leaves those alone, and no command removes a file.

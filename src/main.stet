@@ -136,7 +136,8 @@ fn print_affected(shot: Shot, source: Str, options: AffectedOptions) {
   patch = notation.read_rect(options.patch)
     else fail BadOption { message: "--patch has to be WxH+X+Y" }
   frames = chosen_frames(shot.script, options.frames)
-  patches = Map.of(frames.list(), frame => (file_at(pattern, frame), Region.of(patch)))
+  files = shot.with_linked_files(Set.of(frames.list().map(frame => file_at(pattern, frame))))
+  patches = Map.of(files.keys(), file => (file, Region.of(patch)))
   regions = shot.output_regions(affected(shot.graph, patches))
   io.write_stdout(report.affected_output(shot.script, regions))
   print_work(shot, shot.plan_regions(regions))

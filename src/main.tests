@@ -1,6 +1,7 @@
 // These tests run the real main on a simulated machine.
+import file_details
 import server/scenarios {
-  CommandResult, check_concurrent, read_file_bytes, remove_file, run_command, write_file,
+  CommandResult, check_concurrent, main_host, read_file_bytes, remove_file, run_command, write_file,
 }
 import ./image { Image }
 import ./model
@@ -129,6 +130,27 @@ test "affected follows a patch through the frames that hold it" with scenarios {
       == refused(2, "the script has no source named slid")
     expect run_command("affected shot/a.comp sky --patch 1x1")
       == refused(2, "--patch has to be WxH+X+Y")
+  })
+}
+
+test "a patch also affects the frames whose drawing is a link to the same file" with scenarios {
+  with_shot(() => {
+    remove_file("shot/dot4.pgm")
+    is_hard = each(false, true)
+    main_host().run_function(() => if is_hard {
+      file_details.make_hard_link("shot/dot1.pgm", "shot/dot4.pgm")
+    } else {
+      file_details.make_symlink("dot1.pgm", "shot/dot4.pgm")
+    })
+
+    listing = run_command("affected shot/a.comp dot --frames {each(1, 4)} --patch 1x1+0+0").stdout
+    expect listing.starts_with("""
+      affected  frames  rectangles
+      out       1       1x1+0+1
+      out       2       1x1+1+1
+      out       3       1x1+2+1
+      out       4       1x1+3+1
+      """)
   })
 }
 

@@ -53,6 +53,29 @@ pub fn Shot.source_path(self, file: Str) -> Path {
   @folder.inside(file) else fail BadInput { message: "{file} isn't within the script's folder" }
 }
 
+// Returns these files, along with each source that's another name for one of them. Animators often
+// repeat a drawing by linking to it, and then one edit changes both.
+pub fn Shot.with_linked_files(self, take files: Set<Text>) -> Set<Text> {
+  var identities = Set<(Int, Int)>()
+  for file in files {
+    if @identity(file) is some(identity) { identities.add(identity) }
+  }
+
+  for node in @graph.nodes {
+    :load(file) = node.recipe else continue
+    if not files.has(file) and @identity(file) is some(identity) and identities.has(identity) {
+      files.add(file)
+    }
+  }
+
+  files
+}
+
+// This is the same for all of a file's names, and none if the file is missing.
+fn Shot.identity(self, file: Str) -> (Int, Int)? {
+  io.stat(@source_path(file)).map(stat => (stat.device, stat.inode))
+}
+
 // Reads just the files that the plan takes pixels from.
 pub fn Shot.read_sources(self, needs: [Need]) -> SourceFiles {
   var files = SourceFiles()
