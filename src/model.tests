@@ -81,7 +81,7 @@ pub fn Shot.footage(self) -> Map<Text, Image> {
 pub type Model {
   shot: Shot,
   footage: Map<Text, Image>,
-  pub readonly known: Map<(Int, Int, Int, Int), [Int; 4]>,
+  known: Map<(Int, Int, Int, Int), [Int; 4]>,
 }
 
 pub fn Model.new(shot: Shot, take footage: Map<Text, Image>) -> Model {
@@ -123,17 +123,58 @@ fn Model.work_out(edit self, step: Int, frame: Int, x: Int, y: Int) -> [Int; 4] 
     }
     :over(other) => layered(@value(input, frame, x, y), @value(Int(other) % step, frame, x, y))
     :under(other) => layered(@value(Int(other) % step, frame, x, y), @value(input, frame, x, y))
-    :freeze(a, b) =>
-      @value(input, if min(a, b) <= frame <= max(a, b) { min(a, b) } else { frame }, x, y)
-    :stutter(a, b, length) => {
-      var shown = frame
-      while min(a, b) < shown and frame <= max(a, b) and (shown - min(a, b)) % length != 0 {
-        shown -= 1
-      }
-
-      @value(input, shown, x, y)
-    }
+    :freeze(_, _) | :stutter(_, _, _) => @value(input, @shot.moves[step - 2].shown_at(frame), x, y)
   }
+}
+
+// Returns the frame of its input that a move shows.
+fn Move.shown_at(self, frame: Int) -> Int {
+  match self {
+    :freeze(a, b) if min(a, b) <= frame <= max(a, b) => min(a, b)
+    :stutter(a, b, length) if min(a, b) <= frame <= max(a, b) => {
+      var shown = frame
+      while (shown - min(a, b)) % length != 0 { shown -= 1 }
+      shown
+    }
+    else => frame
+  }
+}
+
+// Spells out how a step's picture is made at a frame. Frames that spell it alike share that picture.
+fn Shot.picture(self, step: Int, frame: Int) -> Text {
+  if step == 0 { return "still" }
+  if step == 1 { return "walk{frame}" }
+  move = @moves[step - 2]
+  input = @picture(step - 1, move.shown_at(frame))
+  match move {
+    :shift(_, _, dx, dy) => "s{step}({input}, {dx * frame}, {dy * frame})"
+    :blur(_) => "s{step}({input})"
+    :mask(other) | :over(other) | :under(other) =>
+      "s{step}({input}, {@picture(Int(other) % step, frame)})"
+    :freeze(_, _) | :stutter(_, _, _) => input
+  }
+}
+
+// A step's name, a frame, x and y.
+pub type Spot = (Text, Int, Int, Int)
+
+// Returns the least work that gives the pixels asked for so far, in order. A shared picture's pixels
+// come once, under the first frame that has it, and a hold has none.
+pub fn Model.work(self) -> List<Spot> {
+  var first_frames = Map<(Int, Int), Int>(), work = Set<Spot>()
+  for (step, frame, x, y), _ in @known {
+    if step >= 2 and @shot.moves[step - 2] is :freeze(_, _) | :stutter(_, _, _) { continue }
+    first = first_frames.get_or_insert_by((step, frame), () => @shot.first_alike(step, frame))
+    work.add(("s{step}", first, x, y))
+  }
+
+  work.keys().sorted()
+}
+
+fn Shot.first_alike(self, step: Int, frame: Int) -> Int {
+  var first = first_frame
+  while @picture(step, first) != @picture(step, frame) { first += 1 }
+  first
 }
 
 fn layered(top: [Int; 4], bottom: [Int; 4]) -> [Int; 4] {

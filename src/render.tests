@@ -25,16 +25,13 @@ test "requested regions match the model, which needs exactly the pixels that wer
     }
   }
 
-  var needed = Set<(Int, Int, Int)>(), computed = List<(Int, Int, Int)>()
-  for (step, frame, x, y), _ in slow.known {
-    needed.add((graph.node_at(Size(step), Frame(frame)), x, y))
-  }
-
+  var computed = List<model.Spot>()
   for work in renderer.computed {
-    for (x, y) in model.places(work.rect) { computed.push((work.node, x, y)) }
+    node = graph.nodes[work.node]
+    for (x, y) in model.places(work.rect) { computed.push(("s{node.step}", node.frame, x, y)) }
   }
 
-  expect Set.of(computed) == needed and computed.size == needed.size
+  expect computed.sorted() == slow.work()
   expect renderer.finished.all(tiles => tiles.images.is_empty())
 }
 
