@@ -4,7 +4,8 @@ import server/scenarios {
   CommandResult, check_concurrent, main_host, read_file_bytes, remove_file, run_command, write_file,
 }
 import ./image { Image }
-import ./model
+import ./listing
+import ./model { Spot }
 
 const script_text = """
   size 4x2
@@ -255,6 +256,64 @@ type Side = Int where 1 <= it <= 3
 
 // A patch that's painted on one frame of the walk, or else on the still.
 data Stroke { walk: model.Frame?, left: Place, top: Place, width: Side, height: Side }
+
+fn Stroke.file(self) -> Text {
+  if @walk is some(frame) { "walk{frame}" } else { "still" }
+}
+
+fn Stroke.patch(self) -> Rect { Rect.sized(@width, @height).moved(@left, @top) }
+
+fn with_drawn_shot(shot: model.Shot, scene: fn()) {
+  scenarios.run(main, autostart: false, files: [("shot/a.comp", shot.text())], scene)
+}
+
+// The table of steps and the count below it have to show just the work that these pixels need.
+fn expect_work(printed: Str, shot: model.Shot, outputs: [Spot]) {
+  work = shot.work_for(outputs)
+  expect listing.pixels(printed, "step") == work
+  expect listing.counts(printed) == [work.size, shot.work_for(shot.output_spots()).size]
+}
+
+// Some of the frames, and a rectangle within them.
+data Part { frames: [model.Frame; 2], left: Place, top: Place, width: Side, height: Side }
+  where left + width <= model.width and top + height <= model.height
+
+fn Part.options(self) -> Text {
+  frames = @frames.sorted()
+  "--frames {frames[0]}-{frames[1]} --region {@width}x{@height}+{@left}+{@top}"
+}
+
+fn Part.spots(self, shot: model.Shot) -> List<Spot> {
+  frames = @frames.sorted()
+  shot.output_spots().filter(
+    ((_, frame, x, y)) => frames[0] <= frame <= frames[1]
+      and @left <= x < @left + @width
+      and @top <= y < @top + @height
+  )
+}
+
+test "plan prints just the pixels that the model needs" (shot: model.Shot, part: Part)
+    with scenarios {
+  with_drawn_shot(shot, () => {
+    expect_work(run_command("plan shot/a.comp {part.options()}").stdout, shot, part.spots(shot))
+  })
+}
+
+test "affected prints every pixel that a stroke alters, and the work to redo them" (
+  shot: model.Shot,
+  stroke: Stroke,
+) with scenarios {
+  with_drawn_shot(shot, () => {
+    source = if stroke.walk is some(frame) { "s1 --frames {frame}" } else { "s0" }
+    patch = "{stroke.width}x{stroke.height}+{stroke.left}+{stroke.top}"
+    printed = run_command("affected shot/a.comp {source} --patch {patch}").stdout
+    listed = listing.pixels(printed, "affected")
+    var repainted = shot.footage()
+    repainted[stroke.file()].paste(model.noise(stroke.patch(), 9000))
+    expect Set.of(listed).has_all(Set.of(shot.altered(shot.footage(), repainted)))
+    expect_work(printed, shot, listed)
+  })
+}
 
 test "after each round of edits, an update gives the model's frames" (
   shot: model.Shot,

@@ -78,11 +78,7 @@ pub fn Shot.footage(self) -> Map<Text, Image> {
 }
 
 // `known` has each pixel that was asked for, by its step, frame, x and y.
-pub type Model {
-  shot: Shot,
-  footage: Map<Text, Image>,
-  known: Map<(Int, Int, Int, Int), [Int; 4]>,
-}
+pub type Model { shot: Shot, footage: Map<Text, Image>, known: Map<(Int, Int, Int, Int), [Int; 4]> }
 
 pub fn Model.new(shot: Shot, take footage: Map<Text, Image>) -> Model {
   Model { shot, footage, known: Map() }
@@ -92,6 +88,32 @@ pub fn levels(pixel: Pixel) -> [Int; 4] { [pixel.red, pixel.green, pixel.blue, p
 
 pub fn Model.output(edit self, frame: Int, x: Int, y: Int) -> [Int; 4] {
   @value(@shot.moves.size + 1, frame, x, y)
+}
+
+// Returns every pixel of every frame of the output, in order.
+pub fn Shot.output_spots(self) -> List<Spot> {
+  var spots = List<Spot>()
+  for frame in first_frame..=last_frame {
+    for (x, y) in places(Rect.sized(width, height)) {
+      spots.push(("s{@moves.size + 1}", frame, x, y))
+    }
+  }
+
+  spots.sorted()
+}
+
+// Returns the output pixels that differ between two versions of the sources.
+pub fn Shot.altered(self, before: Map<Text, Image>, after: Map<Text, Image>) -> List<Spot> {
+  var earlier = Model(self, before), later = Model(self, after)
+  @output_spots()
+    .filter(((_, frame, x, y)) => earlier.output(frame, x, y) != later.output(frame, x, y))
+}
+
+// Returns the least work that gives these output pixels.
+pub fn Shot.work_for(self, outputs: [Spot]) -> List<Spot> {
+  var slow = Model(self, @footage())
+  for (_, frame, x, y) in outputs { _ = slow.output(frame, x, y) }
+  slow.work()
 }
 
 fn Model.value(edit self, step: Int, frame: Int, x: Int, y: Int) -> [Int; 4] {
@@ -140,7 +162,8 @@ fn Move.shown_at(self, frame: Int) -> Int {
   }
 }
 
-// Spells out how a step's picture is made at a frame. Frames that spell it alike share that picture.
+// Spells out how a step's picture is made at a frame. Frames that spell it alike share that
+// picture.
 fn Shot.picture(self, step: Int, frame: Int) -> Text {
   if step == 0 { return "still" }
   if step == 1 { return "walk{frame}" }
@@ -158,8 +181,8 @@ fn Shot.picture(self, step: Int, frame: Int) -> Text {
 // A step's name, a frame, x and y.
 pub type Spot = (Text, Int, Int, Int)
 
-// Returns the least work that gives the pixels asked for so far, in order. A shared picture's pixels
-// come once, under the first frame that has it, and a hold has none.
+// Returns the least work that gives the pixels asked for so far, in order. A shared picture's
+// pixels come once, under the first frame that has it, and a hold has none.
 pub fn Model.work(self) -> List<Spot> {
   var first_frames = Map<(Int, Int), Int>(), work = Set<Spot>()
   for (step, frame, x, y), _ in @known {
