@@ -3,6 +3,7 @@ import file_details
 import server/scenarios {
   CommandResult, check_concurrent, main_host, read_file_bytes, remove_file, run_command, write_file,
 }
+import ./drawings { Drawings, Edit, Place, Side, Stroke, changed_spots }
 import ./image { Image }
 import ./listing
 import ./model { Spot }
@@ -251,18 +252,6 @@ test "frames from a trial render are redone once the trial is undone" with scena
   })
 }
 
-type Place = Int where 0 <= it <= 4
-type Side = Int where 1 <= it <= 3
-
-// A patch that's painted on one frame of the walk, or else on the still.
-data Stroke { walk: model.Frame?, left: Place, top: Place, width: Side, height: Side }
-
-fn Stroke.file(self) -> Text {
-  if @walk is some(frame) { "walk{frame}" } else { "still" }
-}
-
-fn Stroke.patch(self) -> Rect { Rect.sized(@width, @height).moved(@left, @top) }
-
 fn with_drawn_shot(shot: model.Shot, scene: fn()) {
   scenarios.run(main, autostart: false, files: [("shot/a.comp", shot.text())], scene)
 }
@@ -278,15 +267,14 @@ fn expect_work(printed: Str, shot: model.Shot, outputs: [Spot]) {
 data Part { frames: [model.Frame; 2], left: Place, top: Place, width: Side, height: Side }
   where left + width <= model.width and top + height <= model.height
 
-fn Part.options(self) -> Text {
-  frames = @frames.sorted()
-  "--frames {frames[0]}-{frames[1]} --region {@width}x{@height}+{@left}+{@top}"
-}
+fn Part.first(self) -> Int { min(@frames[0], @frames[1]) }
+fn Part.last(self) -> Int { max(@frames[0], @frames[1]) }
+fn Part.region(self) -> Text { "{@width}x{@height}+{@left}+{@top}" }
+fn Part.options(self) -> Text { "--frames {@first()}-{@last()} --region {@region()}" }
 
 fn Part.spots(self, shot: model.Shot) -> List<Spot> {
-  frames = @frames.sorted()
   shot.output_spots().filter(
-    ((_, frame, x, y)) => frames[0] <= frame <= frames[1]
+    ((_, frame, x, y)) => @first() <= frame <= @last()
       and @left <= x < @left + @width
       and @top <= y < @top + @height
   )
@@ -315,42 +303,78 @@ test "affected prints every pixel that a stroke alters, and the work to redo the
   })
 }
 
-test "after each round of edits, an update gives the model's frames" (
-  shot: model.Shot,
-  rounds: [[Stroke; 2]; 2],
-) with scenarios {
-  scenarios.run(main, autostart: false, files: [("shot/a.comp", shot.text())], () => {
-    var footage = shot.footage()
-    save_sources(edit footage)
-    render_shot()
-    for round, strokes in rounds {
-      for stroke in strokes {
-        file = if stroke.walk is some(frame) { "walk{frame}" } else { "still" }
-        patch = Rect.sized(stroke.width, stroke.height).moved(stroke.left, stroke.top)
-        footage[file].paste(model.noise(patch, 9000 + round))
-      }
+fn save_sources(drawings: Drawings) {
+  for file, contents in drawings.contents() { write_file("shot/{file}", contents) }
+}
 
-      save_sources(edit footage)
-      listing = update_shot()
-      expect listing.contains("This takes") and not listing.contains("rendered")
-      var slow = model.Model(shot, footage)
+test "render prints the model's pixels, from only the files that the model reads" (
+  shot: model.Shot,
+  part: Part,
+) with scenarios {
+  with_drawn_shot(shot, () => {
+    drawings = Drawings(shot.seed, has_alpha: true)
+    contents = drawings.contents()
+    for file in shot.files_for(part.spots(shot)) { write_file("shot/{file}", contents[file]) }
+
+    var slow = model.Model(shot, drawings.footage()), expected = ""
+    for frame in part.first()..=part.last() {
+      expected.add("P3\n# frame {frame}, region {part.region()}\n{part.width} {part.height}\n255\n")
+      for y in part.top..part.top + part.height {
+        row = List.filled_by(part.width, i => slow.output(frame, part.left + i, y))
+        expected.add(row.map(pixel => "{pixel[0]} {pixel[1]} {pixel[2]}").join("  ") + "\n")
+      }
+    }
+
+    expect run_command("render shot/a.comp {part.options()}").stdout == expected
+  })
+}
+
+test "after each round of edits, an update lists what's altered and gives the model's frames" (
+  shot: model.Shot,
+  has_alpha: Bool,
+  rounds: [[Edit; 2]; 2],
+) with scenarios {
+  with_drawn_shot(shot, () => {
+    var drawings = Drawings(shot.seed, has_alpha)
+    save_sources(drawings)
+    render_shot()
+    for edits in rounds {
+      before = drawings.footage()
+      for change in edits { drawings.apply(change) }
+      after = drawings.footage()
+      save_sources(drawings)
+      printed = update_shot()
+      expect not printed.contains("rendered")
+      expect_changes_listed(printed, shot, before, after)
+      var slow = model.Model(shot, after)
       for frame in model.first_frame..=model.last_frame {
-        saved = netpbm.decode(read_file_bytes("out/000{frame}.ppm") else [])
+        var expected = concat(["P6\n{model.width} {model.height}\n255\n"])
         for (x, y) in model.places(Rect.sized(model.width, model.height)) {
-          expect model.levels(saved.at(x, y))[..3] == slow.output(frame, x, y)[..3]
+          expected.extend(slow.output(frame, x, y)[..3].map(level => u8(level)))
         }
+
+        expect read_file_bytes("out/000{frame}.ppm") == expected
       }
     }
   })
 }
 
-// PPM has no alpha, so this also makes the images opaque.
-fn save_sources(edit footage: Map<Text, Image>) {
-  for file in footage.keys() {
-    contents = netpbm.encode(footage[file])
-    write_file("shot/{file}", contents)
-    footage[file] = netpbm.decode(contents)
+fn expect_changes_listed(
+  printed: Str,
+  shot: model.Shot,
+  before: Map<Text, Image>,
+  after: Map<Text, Image>,
+) {
+  patched = Set.of(listing.pixels(printed, "changed"))
+  for file in shot.files_for(shot.output_spots()) {
+    changed = changed_spots(file, before[file], after[file])
+    expect patched.has_all(Set.of(changed))
+    expect patched.any(spot => spot.0 == file) == not changed.is_empty()
   }
+
+  listed = listing.pixels(printed, "affected")
+  expect Set.of(listed).has_all(Set.of(shot.altered(before, after)))
+  expect_work(printed, shot, listed)
 }
 
 test "after a run that's cut short, an update is right even if the edit was undone" with scenarios {

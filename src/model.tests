@@ -116,6 +116,17 @@ pub fn Shot.work_for(self, outputs: [Spot]) -> List<Spot> {
   slow.work()
 }
 
+// Returns the source files that these output pixels are made from.
+pub fn Shot.files_for(self, outputs: [Spot]) -> Set<Text> {
+  var files = Set<Text>()
+  for (step, frame, _, _) in @work_for(outputs) {
+    if step == "s0" { files.add("still") }
+    if step == "s1" { files.add("walk{frame}") }
+  }
+
+  files
+}
+
 fn Model.value(edit self, step: Int, frame: Int, x: Int, y: Int) -> [Int; 4] {
   if @known.get((step, frame, x, y)) is some(value) { return value }
   value = @work_out(step, frame, x, y)
@@ -205,7 +216,7 @@ fn layered(top: [Int; 4], bottom: [Int; 4]) -> [Int; 4] {
 }
 
 fn each_channel(f: fn(Int) -> Int) -> [Int; 4] { [f(0), f(1), f(2), f(3)] }
-fn nearest(top: Int, bottom: Int) -> Int { (2 * top + bottom) / (2 * bottom) }
+pub fn nearest(top: Int, bottom: Int) -> Int { (2 * top + bottom) / (2 * bottom) }
 
 pub fn places(rect: Rect) -> List<(Int, Int)> {
   var all = List<(Int, Int)>()
