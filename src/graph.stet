@@ -3,7 +3,12 @@
 // This is where time is dealt with. A hold makes no node, but names one from an earlier frame, and
 // a step whose inputs haven't changed since the last frame keeps that frame's node. So everything
 // downstream of a held frame or a still is shared too, and later passes only see rectangles.
+part lemmas/graph
+
+import ./full_render { frame_level, step_block_sum, step_level, step_strip_sum }
+import ./meaning { Footage, block_sum, level, strip_sum }
 import ./notation { Frame, Number, Offset }
+import ./pixel { Channel }
 import ./script { Script, StepId, file_at }
 
 // A position in `Graph.nodes`.
@@ -39,10 +44,27 @@ pub spec fn Recipe.reads_below(self, id: Int) -> Bool {
   }
 }
 
+pub spec fn Graph.unrolls(self, script: Script) -> Bool {
+  @first_frame == script.frames.first
+    and @sheet.size == script.frames.last - script.frames.first + 1
+    and follow_script(script, @nodes, @sheet)
+}
+
+// `node_at` for claims, which has a value for any step and frame.
+pub spec fn Graph.cell(self, step: Int, frame: Int) -> NodeId {
+  age = frame - @first_frame
+  if 0 <= age < @sheet.size and 0 <= step < @sheet[age].size { @sheet[age][step] } else { 0 }
+}
+
+// Whether a node's pixels are those of the script's output at this frame, whatever the sources are.
+pub spec fn is_frame(nodes: [Node], id: Int, script: Script, frame: Frame) -> Bool {
+  every footage: Footage, channel: Channel, x: Int, y: Int {
+    level(nodes, footage, id, channel, x, y) == frame_level(script, footage, frame, channel, x, y)
+  }
+}
+
 pub fn Graph.new(script: Script) -> Graph {
-  claim result.first_frame == script.frames.first
-  claim result.sheet.size == script.frames.last - script.frames.first + 1
-  claim follow_script(script, result.nodes, result.sheet)
+  claim result.unrolls(script)
 
   var nodes = List<Node>(), sheet = List<List<NodeId>>()
   for frame in script.frames.first..script.frames.last + 1 {
@@ -59,6 +81,15 @@ pub fn Graph.node_at(self, step: StepId, frame: Frame) -> NodeId {
 }
 
 pub fn Graph.output_at(self, frame: Frame) -> NodeId {
+  claim result < @nodes.size
+  claim every script: Script {
+    if @unrolls(script) {
+      result == @cell(script.steps.size - 1, frame) and is_frame(@nodes, result, script, frame)
+    }
+  } by {
+    if @unrolls(script) { last_step_is_frame(self, script, frame) }
+  }
+
   row = @sheet[frame - @first_frame]
   row[row.size - 1]
 }
