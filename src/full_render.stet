@@ -4,7 +4,8 @@ import ./blur { box_mean }
 import ./meaning { Footage, source_level }
 import ./notation { Frame }
 import ./pixel { Channel, scaled }
-import ./script { Script, StepId, file_at }
+import ./region { Region }
+import ./script { Script, StepId, known_file_at }
 
 pub spec fn step_level(
   script: Script,
@@ -19,7 +20,10 @@ pub spec fn step_level(
 
   if not 0 <= step < script.steps.size { return 0 }
   match script.steps[step].op {
-    :source(pattern) => source_level(footage, file_at(pattern, frame), channel, x, y)
+    :source(pattern) => {
+      file = known_file_at(pattern, frame) else return 0
+      source_level(footage, file, channel, x, y)
+    }
     :shift(input, start, per_frame) => {
       age = frame - script.frames.first
       dx = start.x + per_frame.x * age
@@ -102,4 +106,22 @@ pub spec fn frame_level(
   y: Int,
 ) -> Int {
   step_level(script, footage, script.steps.size - 1, frame, channel, x, y)
+}
+
+// Whether going from `before` to `after` leaves a frame as it was outside the region. The frame is
+// `age` frames into the shot.
+pub spec fn alters_only(
+  script: Script,
+  before: Footage,
+  after: Footage,
+  age: Int,
+  region: Region,
+) -> Bool {
+  frame = Frame.of(script.frames.first + age) else return false
+  every channel: Channel, x: Int, y: Int {
+    if script.canvas.has(x, y) and not region.has(x, y) {
+      frame_level(script, before, frame, channel, x, y)
+        == frame_level(script, after, frame, channel, x, y)
+    }
+  }
 }

@@ -9,7 +9,7 @@ import ./full_render { frame_level, step_block_sum, step_level, step_strip_sum }
 import ./meaning { Footage, block_sum, level, strip_sum }
 import ./notation { Frame, Number, Offset }
 import ./pixel { Channel }
-import ./script { Script, StepId, file_at }
+import ./script { Script, StepId, file_at, known_file_at }
 
 // A position in `Graph.nodes`.
 pub type NodeId = Size
@@ -179,7 +179,7 @@ spec fn is_right_node(
   if row.size >= script.steps.size or id >= nodes.size { return false }
   recipe = nodes[id].recipe
   match script.steps[row.size].op {
-    :source(pattern) => recipe is :load(file) and file == file_at(pattern, frame)
+    :source(pattern) => recipe is :load(file) and known_file_at(pattern, frame) == file
     :shift(input, start, per_frame) => recipe is :shift(from, by)
       and row.get(input) == from
       and by.x == start.x + per_frame.x * age

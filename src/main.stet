@@ -2,7 +2,6 @@
 import cli
 import io
 import system
-import ./affected { affected }
 import ./notation { Frames, frames_text, rect_text }
 import ./netpbm
 import ./output { OutputFolder, Record }
@@ -138,7 +137,7 @@ fn print_affected(shot: Shot, source: Str, options: AffectedOptions) {
   frames = chosen_frames(shot.script, options.frames)
   files = shot.with_linked_files(Set.of(frames.list().map(frame => file_at(pattern, frame))))
   patches = Map.of(files.keys(), file => (file, Region.of(patch)))
-  regions = shot.output_regions(affected(shot.graph, patches))
+  regions = shot.affected_output(patches)
   io.write_stdout(report.affected_output(shot.script, regions))
   print_work(shot, shot.plan_regions(regions))
 }

@@ -10,8 +10,11 @@ pub data Offset { x: Int, y: Int }
 
 pub fn Frames.has(self, frame: Int) -> Bool { @first <= frame <= @last }
 pub fn Frames.contains(self, inner: Frames) -> Bool { @has(inner.first) and @has(inner.last) }
+pub spec fn Frames.count(self) -> Int { @last - @first + 1 }
 
 pub fn Frames.list(self) -> List<Frame> {
+  claim result.size == @count() and every at in 0..result.size { result[at] == @first + at }
+
   List.filled_by(@last - @first + 1, i => Frame(@first + i))
 }
 

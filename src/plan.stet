@@ -91,12 +91,12 @@ fn inputs(recipe: Recipe, rect: Rect) -> List<Request> {
   }
 }
 
-spec fn asks_for(requests: [Request], id: Int, x: Int, y: Int) -> Bool {
+pub spec fn asks_for(requests: [Request], id: Int, x: Int, y: Int) -> Bool {
   any request in requests { request.node == id and request.rect.has(x, y) }
 }
 
 // Whether the planned pixels of any node from `first` on are made from this pixel of node `id`.
-spec fn is_read(nodes: [Node], needs: [Need], first: Size, id: Int, x: Int, y: Int) -> Bool {
+pub spec fn is_read(nodes: [Node], needs: [Need], first: Size, id: Int, x: Int, y: Int) -> Bool {
   any reader in first..min(nodes.size, needs.size) {
     region_reads(nodes[reader].recipe, needs[reader].region, id, x, y)
   }

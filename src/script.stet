@@ -53,6 +53,10 @@ pub fn file_at(pattern: Str, frame: Frame) -> Text {
   "{pattern[..start]}{frame.zero_pad(end - start)}{pattern[end..]}"
 }
 
+// `file_at` for spec functions, which can't suppose that building a name never runs out of memory.
+// A proof reads this as none if it does.
+pub fn known_file_at(pattern: Str, frame: Frame) -> Text? { file_at(pattern, frame) }
+
 expect file_at("sky.ppm", 7) == "sky.ppm"
 expect file_at("walk/###.pam", 7) == "walk/007.pam"
 expect file_at("#.pam", 1001) == "1001.pam"

@@ -1,11 +1,13 @@
 // A script on disk, and the source files beside it. This module only ever reads.
 import io
-import ./graph { Graph }
+import ./affected { Patches, affected, differ_only_in }
+import ./full_render { alters_only }
+import ./graph { Graph, NodeId, is_frame, last_step_is_frame }
 import ./meaning { Footage }
 import ./netpbm
 import ./notation { Frame, Frames }
 import ./parse { parse }
-import ./plan { Need, Request, plan }
+import ./plan { Need, Request, asks_for, is_read, plan }
 import ./rect { Rect }
 import ./region { Region }
 import ./script { Script }
@@ -16,7 +18,13 @@ pub data BadInput { message: Text }
 // The contents of source files, by their names in the script.
 pub type SourceFiles = Map<Text, List<u8>>
 
-pub data Shot { text: Text, script: Script, graph: Graph, folder: Path }
+pub type Shot {
+  pub readonly text: Text,
+  pub readonly script: Script,
+  pub readonly graph: Graph,
+  folder: Path,
+}
+  claim @graph.unrolls(@script)
 
 pub fn Shot.open(path: Path, name: Str, folder: Path) -> Shot {
   text = io.read_text(path)
@@ -24,29 +32,120 @@ pub fn Shot.open(path: Path, name: Str, folder: Path) -> Shot {
   Shot { text, script, graph: Graph(script), folder }
 }
 
+// The node that has the output at a frame.
+pub spec fn Shot.output(self, frame: Int) -> NodeId { @graph.cell(@script.steps.size - 1, frame) }
+
 pub fn Shot.request(self, frame: Frame, rect: Rect) -> Request {
+  claim result.rect == rect and result.node == @output(frame)
+  claim is_frame(@graph.nodes, result.node, @script, frame)
+
   Request { node: @graph.output_at(frame), rect }
 }
 
 pub fn Shot.plan(self, frames: Frames, rect: Rect) -> List<Need> {
-  plan(@graph, frames.list().map(frame => @request(frame, rect)))
+  claim result.size == @graph.nodes.size
+
+  // A pixel is planned if, and only if, it's in the rectangle of one of the frames, or a planned
+  // pixel is made from it.
+  claim every id in 0..result.size {
+    every x: Int, y: Int {
+      result[id].region.has(x, y)
+        == ((rect.has(x, y) and any frame in frames.first..frames.last + 1 { @output(frame) == id })
+          or is_read(@graph.nodes, result, 0, id, x, y))
+    }
+  }
+
+  requests = frames.list().map(frame => @request(frame, rect))
+  prove every frame in frames.first..frames.last + 1 {
+    requests[frame - frames.first].node == @output(frame)
+      and requests[frame - frames.first].rect == rect
+  }
+
+  plan(@graph, requests)
 }
 
 pub fn Shot.full_plan(self) -> List<Need> { @plan(@script.frames, @script.canvas) }
 
 // Given a region for each node, returns what each output frame shows of it.
-pub fn Shot.output_regions(self, regions: [Region]) -> List<Region> {
+fn Shot.output_regions(self, regions: [Region]) -> List<Region> {
+  proved require regions.size == @graph.nodes.size
+  claim result.size == @script.frames.count()
+  claim every at in 0..result.size {
+    every x: Int, y: Int {
+      result[at].has(x, y)
+        == (@script.canvas.has(x, y) and regions[@output(@script.frames.first + at)].has(x, y))
+    }
+  }
+
   @script.frames.list().map(frame => regions[@graph.output_at(frame)].within(@script.canvas))
+}
+
+// Returns the region of each output frame that the patches affect.
+pub fn Shot.affected_output(self, patches: Patches) -> List<Region> {
+  claim result.size == @script.frames.count()
+
+  // Every output pixel that the change alters is listed, whatever is painted in the patches.
+  claim every before: Footage, after: Footage {
+    if differ_only_in(before, after, patches) {
+      every at in 0..result.size { alters_only(@script, before, after, at, result[at]) }
+    }
+  }
+
+  by_node = affected(@graph, patches)
+  by_frame = @output_regions(by_node)
+  prove every before: Footage, after: Footage, at: Size {
+    if differ_only_in(before, after, patches) and at < by_frame.size {
+      alters_only(@script, before, after, at, by_frame[at])
+    }
+  } by {
+    if differ_only_in(before, after, patches) and at < by_frame.size {
+      last_step_is_frame(@graph, @script, Frame(@script.frames.first + at))
+      prove @output(@script.frames.first + at) < by_node.size
+    }
+  }
+
+  by_frame
 }
 
 // Plans a region of each output frame.
 pub fn Shot.plan_regions(self, regions: [Region]) -> List<Need> {
+  proved require regions.size == @script.frames.count()
+  claim result.size == @graph.nodes.size
+
+  // A pixel is planned if, and only if, it's in a frame's region, or a planned pixel is made from
+  // it.
+  claim every id in 0..result.size {
+    every x: Int, y: Int {
+      result[id].region.has(x, y)
+        == (@shows_in(regions, id, x, y) or is_read(@graph.nodes, result, 0, id, x, y))
+    }
+  }
+
   var requests = List<Request>()
   for at, frame in @script.frames.list() {
-    for rect in regions[at].rects { requests.push(@request(frame, rect)) }
+    invariant every id: Int, x: Int, y: Int {
+      asks_for(requests, id, x, y) == @shows_in(regions[..at], id, x, y)
+    }
+
+    requests.append(@requests(frame, regions[at]))
   }
 
   plan(@graph, requests)
+}
+
+fn Shot.requests(self, frame: Frame, region: Region) -> List<Request> {
+  claim every id: Int, x: Int, y: Int {
+    asks_for(result, id, x, y) == (id == @output(frame) and region.has(x, y))
+  }
+
+  region.rects.map(rect => @request(frame, rect))
+}
+
+// Whether some frame shows this pixel of node `id` within that frame's region.
+pub spec fn Shot.shows_in(self, regions: [Region], id: Int, x: Int, y: Int) -> Bool {
+  any at in 0..regions.size {
+    @output(@script.frames.first + at) == id and regions[at].has(x, y)
+  }
 }
 
 pub fn Shot.source_path(self, file: Str) -> Path {

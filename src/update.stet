@@ -1,6 +1,7 @@
 // Brings a rendered folder up to date, by repainting just the pixels that are stale.
 import ./affected { Patches, affected }
 import ./compare { find_patches }
+import ./full_render { alters_only }
 import ./graph { Graph, NodeId }
 import ./image { Image }
 import ./meaning { Footage, level }
@@ -37,8 +38,8 @@ pub fn Update.prepare(shot: Shot, folder: OutputFolder) -> Update {
   explanation = match read_baseline(shot, folder) {
     :unusable(reason) => "{reason}, so everything is rendered.\n\n"
     :recorded(before, digests) => {
-      (patches, regions) = trace_changes(shot.graph, before, footage)
-      for at, region in shot.output_regions(regions) {
+      (patches, regions) = trace_changes(shot, before, footage)
+      for at, region in regions {
         if folder.read_intact(frames[at], digests[at]) is none { continue }
         stale[at] = region
         intact[at] = digests[at]
@@ -87,19 +88,15 @@ fn read_frame(folder: OutputFolder, frame: Frame, digest: Digest) -> Image {
   netpbm.decode(contents) catch _ { fail altered }
 }
 
-// Returns the changed patches, and the affected region of each node.
-fn trace_changes(graph: Graph, before: Footage, after: Footage) -> (Patches, List<Region>) {
-  claim result.1.size == graph.nodes.size
+// Returns the changed patches, and the affected region of each frame.
+fn trace_changes(shot: Shot, before: Footage, after: Footage) -> (Patches, List<Region>) {
+  claim result.1.size == shot.script.frames.count()
 
   // However the sources were edited, a pixel that isn't listed is the same as it was.
-  claim every id: Size, channel: Channel, x: Int, y: Int {
-    if id < result.1.size and not result.1[id].has(x, y) {
-      level(graph.nodes, before, id, channel, x, y) == level(graph.nodes, after, id, channel, x, y)
-    }
-  }
+  claim every at in 0..result.1.size { alters_only(shot.script, before, after, at, result.1[at]) }
 
   patches = find_patches(before, after)
-  regions = affected(graph, patches)
+  regions = shot.affected_output(patches)
   (patches, regions)
 }
 

@@ -1,6 +1,6 @@
 part of graph
 
-proof fn last_step_is_frame(graph: Graph, script: Script, frame: Frame) {
+pub proof fn last_step_is_frame(graph: Graph, script: Script, frame: Frame) {
   require graph.unrolls(script), script.frames.has(frame)
   claim is_frame(graph.nodes, graph.cell(script.steps.size - 1, frame), script, frame)
 
