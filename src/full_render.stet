@@ -1,6 +1,7 @@
 // What a full render is, in the script's own terms: each pixel of each step at each frame, with no
 // nodes, regions or reuse. It's never run. The claims about what a user gets are stated against it.
 import ./blur { box_mean }
+import ./image { Image }
 import ./meaning { Footage, source_level }
 import ./notation { Frame }
 import ./pixel { Channel, scaled }
@@ -106,6 +107,20 @@ pub spec fn frame_level(
   y: Int,
 ) -> Int {
   step_level(script, footage, script.steps.size - 1, frame, channel, x, y)
+}
+
+// Whether the image has the colors of the same region of a full render. Frames are saved over
+// black, so their alpha is no part of what a user gets.
+pub spec fn shows(image: Image, script: Script, footage: Footage, frame: Frame) -> Bool {
+  every channel: Channel, x: Int, y: Int {
+    if channel != :alpha and image.rect.has(x, y) {
+      image.level(channel, x, y) == frame_level(script, footage, frame, channel, x, y)
+    }
+  }
+}
+
+pub spec fn is_full_render(image: Image, script: Script, footage: Footage, frame: Frame) -> Bool {
+  image.rect == script.canvas and shows(image, script, footage, frame)
 }
 
 // Whether going from `before` to `after` leaves a frame as it was outside the region. The frame is

@@ -124,7 +124,7 @@ fn update_frames(shot: Shot, options: UpdateOptions) {
 
   // The listing comes last, so that a closed pipe can't cut the update short.
   listing = update.explanation + report.affected_output(shot.script, update.stale)
-  if not options.dry_run { update.apply(shot, folder, needs) }
+  if not options.dry_run { update.apply(folder, needs) }
   io.write_stdout(listing)
   print_work(shot, needs)
 }

@@ -1,7 +1,7 @@
 // Brings a rendered folder up to date, by repainting just the pixels that are stale.
 import ./affected { Patches, affected }
 import ./compare { find_patches }
-import ./full_render { alters_only }
+import ./full_render { alters_only, is_full_render }
 import ./graph { Graph, NodeId }
 import ./image { Image }
 import ./meaning { Footage, level }
@@ -17,63 +17,177 @@ import ./render { Renderer }
 import ./report
 import ./shot { BadInput, Shot, SourceFiles, decode_sources }
 
-// `stale` and `intact` have an item for each frame. A frame that isn't intact is all stale.
+// `stale` and `intact` have an item for each frame, and `before` has the sources in the record.
 pub type Update {
+  shot: read Shot,
   pub readonly explanation: Text,
   pub readonly stale: List<Region>,
   intact: List<Digest?>,
   sources: SourceFiles,
   footage: Footage,
+  before: ProofOnly<Footage>,
 }
+  claim @stale.size == @shot.script.frames.count() and @intact.size == @stale.size
+
+  // A frame that isn't intact is all stale. In the others, the edits alter only stale pixels.
+  claim every at in 0..@stale.size {
+    if @intact[at] is none {
+      @stale[at].rects == [@shot.script.canvas]
+    } else {
+      alters_only(@shot.script, @before, @footage, at, @stale[at])
+    }
+  }
 
 // What the folder's frames were rendered from, or why that can't be built on.
 type Baseline = recorded(Footage, List<Digest>) | unusable(reason: Text)
 
 pub fn Update.prepare(shot: Shot, folder: OutputFolder) -> Update {
+  // The sources that will be recorded are the ones that are rendered.
+  claim if succeeds {
+    identical(result.shot, shot) and any decode_sources(files) returned footage {
+      identical(files, result.sources) and identical(footage, result.footage)
+    }
+  }
+
+  // A frame is only built on if its file has the digest that the record gives for that frame.
+  claim if succeeds {
+    every at in 0..result.intact.size {
+      if result.intact[at] is some(digest) {
+        any read_baseline(_, _) returned :recorded(before, digests) {
+          identical(before, result.before) and digests.get(at) == digest
+        }
+          and any OutputFolder.read_intact(_, frame, checked) returned some(_) {
+            frame == shot.script.frames.first + at and checked == digest
+          }
+      }
+    }
+  }
+
   sources = shot.read_sources(shot.full_plan())
   footage = decode_sources(sources)
   frames = shot.script.frames.list()
   var stale = List.filled(frames.size, Region.of(shot.script.canvas))
   var intact = List<Digest?>.filled(frames.size, none)
-  explanation = match read_baseline(shot, folder) {
-    :unusable(reason) => "{reason}, so everything is rendered.\n\n"
+  match read_baseline(shot, folder) {
+    :unusable(reason) => {
+      explanation = "{reason}, so everything is rendered.\n\n"
+      Update { shot, explanation, stale, intact, sources, footage, before: proof_only(footage) }
+    }
     :recorded(before, digests) => {
       (patches, regions) = trace_changes(shot, before, footage)
       for at, region in regions {
+        invariant stale.size == regions.size and intact.size == regions.size
+        invariant every i in 0..stale.size {
+          if intact[i] is some(digest) {
+            stale[i] == regions[i]
+              and digests.get(i) == digest
+              and any OutputFolder.read_intact(_, frame, checked) returned some(_) {
+                frame == shot.script.frames.first + i and checked == digest
+              }
+          } else {
+            stale[i].rects == [shot.script.canvas]
+          }
+        }
+
         if folder.read_intact(frames[at], digests[at]) is none { continue }
         stale[at] = region
         intact[at] = digests[at]
       }
 
-      report.changed_sources(patches) + report.lost_frames(intact.count(digest => digest is none))
+      explanation =
+        report.changed_sources(patches) + report.lost_frames(intact.count(digest => digest is none))
+      Update { shot, explanation, stale, intact, sources, footage, before: proof_only(before) }
+    }
+  }
+}
+
+// If this is cut short, the frames that it has saved no longer match the old record, so the next
+// update redoes them whole.
+pub fn Update.apply(self, folder: OutputFolder, needs: [Need]) {
+  proved require needs == @shot.plan_regions(@stale)
+
+  // Each frame that's saved is a full render of the new sources, if those that were read back were
+  // full renders of the recorded ones.
+  claim before OutputFolder.save(_, frame, image) {
+    if every read_frame(_, read, _) returned kept {
+      is_full_render(kept, @shot.script, @before, read)
+    } {
+      is_full_render(image, @shot.script, @footage, frame)
     }
   }
 
-  Update { explanation, stale, intact, sources, footage }
-}
+  // A frame is only read back by the digest that was recorded for it.
+  claim before OutputFolder.read_intact(_, frame, digest) {
+    @intact.get(frame - @shot.script.frames.first) is some(some(recorded)) and digest == recorded
+  }
 
-// `needs` is the plan for the stale regions. If this is cut short, the frames that it has saved no
-// longer match the old record, so the next update redoes them whole.
-pub fn Update.apply(self, shot: Shot, folder: OutputFolder, needs: [Need]) {
-  var renderer = Renderer(shot.graph, @footage, needs), digests = List<Digest>()
-  for at, frame in shot.script.frames.list() {
+  // The record comes after every frame that needed saving, and has each frame's own digest.
+  claim before OutputFolder.save_record(_, record) {
+    record.script == @shot.text
+      and identical(record.sources, @sources)
+      and record.digests.size == @stale.size
+      and every at in 0..@stale.size { @is_settled(at, record.digests[at]) }
+  }
+
+  claim if succeeds { OutputFolder.save_record returned _ }
+
+  var renderer = Renderer(@shot.graph, @footage, needs), digests = List<Digest>()
+  for at, frame in @shot.script.frames.list() {
+    invariant identical(renderer.graph, @shot.graph) and identical(renderer.footage, @footage)
+    invariant digests.size == at and every i in 0..at { @is_settled(i, digests[i]) }
+
     var image = match @intact[at] {
       some(digest) if @stale[at].is_empty() => {
         digests.push(digest)
         continue
       }
       some(digest) => read_frame(folder, frame, digest)
-      none => Image.blank(shot.script.canvas)
+      none => Image.blank(@shot.script.canvas)
     }
 
-    repaint(edit image, edit renderer, shot.graph.output_at(frame), @stale[at])
+    @redraw(edit image, edit renderer, frame)
     digests.push(folder.save(frame, image))
   }
 
-  folder.save_record(Record { script: shot.text, sources: @sources, digests })
+  folder.save_record(Record { script: @shot.text, sources: @sources, digests })
+}
+
+// Whether a frame has been saved with this digest, or already had it and has nothing stale.
+spec fn Update.is_settled(self, at: Int, digest: Digest) -> Bool {
+  (0 <= at < @stale.size and @intact[at] == digest and @stale[at].is_empty())
+    or any OutputFolder.save(_, frame, _) returned saved {
+      frame == @shot.script.frames.first + at and saved == digest
+    }
+}
+
+fn Update.redraw(self, edit image: Image, edit renderer: Renderer, frame: Frame) {
+  proved require @shot.script.frames.has(frame)
+  proved require identical(renderer.graph, @shot.graph) and identical(renderer.footage, @footage)
+  claim identical(renderer.graph, @shot.graph) and identical(renderer.footage, @footage)
+
+  // A frame that isn't intact can start as anything of the right size.
+  claim if is_full_render(old image, @shot.script, @before, frame)
+      or (@intact[frame - @shot.script.frames.first] is none
+        and old image.rect == @shot.script.canvas) {
+    is_full_render(image, @shot.script, @footage, frame)
+  }
+
+  stale = @stale[frame - @shot.script.frames.first]
+  repaint(edit image, edit renderer, @shot.graph.output_at(frame), stale)
 }
 
 fn read_baseline(shot: Shot, folder: OutputFolder) -> Baseline {
+  // Only a record of this very script is built on.
+  claim if succeeds and result is :recorded(before, digests) {
+    any OutputFolder.read_record(_) returned some(record) {
+      digests == record.digests
+        and (any parse(text) returned script { text == record.script and script == shot.script })
+        and any decode_sources(files) returned footage {
+          identical(files, record.sources) and identical(footage, before)
+        }
+    }
+  }
+
   no_record = Baseline.unusable("The folder has no usable record")
   record = folder.read_record() else return no_record
   script = parse(record.script) catch _ { return no_record }
