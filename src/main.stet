@@ -2,9 +2,12 @@
 import cli
 import io
 import system
-import ./notation { Frames, frames_text, rect_text }
+import ./full_render { shows }
+import ./image { Image }
+import ./meaning { Footage, includes }
+import ./notation { Frame, Frames, frames_text, rect_text }
 import ./netpbm
-import ./output { OutputFolder, Record }
+import ./output { Digest, OutputFolder, Record }
 import ./plan { Need }
 import ./rect { Rect }
 import ./region { Region }
@@ -90,6 +93,26 @@ fn print_plan(shot: Shot, options: PlanOptions) {
 }
 
 fn render_frames(shot: Shot, options: RenderOptions) {
+  // Whatever is saved or printed matches the same region of a full render of its frame.
+  claim before OutputFolder.save(_, frame, image) { is_as_requested(image, shot.script, frame) }
+  claim before netpbm.encode_plain(image, _) {
+    last Shot.request(_, frame, _) returned _ and is_as_requested(image, shot.script, frame)
+  }
+
+  // A record has the sources that were rendered, and the digest of each whole frame.
+  claim before OutputFolder.save_record(_, record) {
+    record.script == shot.text
+      and (last decode_sources(files) returned _ and identical(files, record.sources))
+      and record.digests.size == shot.script.frames.count()
+      and every at in 0..record.digests.size {
+        any OutputFolder.save(_, frame, image) returned digest {
+          frame == shot.script.frames.first + at
+            and image.rect == shot.script.canvas
+            and digest == record.digests[at]
+        }
+      }
+  }
+
   frames = chosen_frames(shot.script, options.frames)
   rect = chosen_rect(shot.script, options.region)
   needs = shot.plan(frames, rect)
@@ -99,8 +122,18 @@ fn render_frames(shot: Shot, options: RenderOptions) {
   if options.out is some(out) {
     folder = OutputFolder.open(out.path(), shot)
     _lock = folder.lock()
-    digests =
-      frames.list().map(frame => folder.save(frame, renderer.render(shot.request(frame, rect))))
+    var digests = List<Digest>()
+    for at, frame in frames.list() {
+      invariant identical(renderer.graph, shot.graph) and identical(renderer.footage, footage)
+      invariant digests.size == at and every i in 0..at {
+        any OutputFolder.save(_, saved, image) returned digest {
+          saved == frames.first + i and image.rect == rect and digest == digests[i]
+        }
+      }
+
+      digests.push(folder.save(frame, renderer.render(shot.request(frame, rect))))
+    }
+
     if frames == shot.script.frames and rect == shot.script.canvas {
       folder.save_record(Record { script: shot.text, sources, digests })
     }
@@ -112,6 +145,16 @@ fn render_frames(shot: Shot, options: RenderOptions) {
   }
 
   io.print_error("Computed {report.summary(needs, shot.full_plan())}.")
+}
+
+// Whether the image is the chosen rectangle of a full render, whatever is in the files that weren't
+// needed and so weren't read.
+spec fn is_as_requested(image: Image, script: Script, frame: Frame) -> Bool {
+  (last chosen_rect(_, _) returned rect and image.rect == rect)
+    and last decode_sources(_) returned loaded
+    and every footage: Footage {
+      if includes(footage, loaded) { shows(image, script, footage, frame) }
+    }
 }
 
 fn update_frames(shot: Shot, options: UpdateOptions) {

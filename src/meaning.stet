@@ -91,3 +91,20 @@ pub spec fn matches(image: Image, nodes: [Node], footage: Footage, id: Int) -> B
     }
   }
 }
+
+// Whether `whole` has each of the files in `part`, as they are there. It may have any others.
+pub spec fn includes(whole: Footage, part: Footage) -> Bool {
+  every file: Text, channel: Channel, x: Int, y: Int {
+    if part.has(file) {
+      source_level(whole, file, channel, x, y) == source_level(part, file, channel, x, y)
+    }
+  }
+}
+
+// A render only loads some of the files, and a full render might read more. This says that the
+// image matches whatever is in those.
+pub spec fn always_matches(image: Image, nodes: [Node], loaded: Footage, id: Int) -> Bool {
+  every footage: Footage {
+    if includes(footage, loaded) { matches(image, nodes, footage, id) }
+  }
+}

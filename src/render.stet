@@ -3,7 +3,7 @@
 import ./blur { blurred }
 import ./graph { Graph, Node, NodeId }
 import ./image { Image }
-import ./meaning { Footage, box_sum_matches, level, matches }
+import ./meaning { Footage, always_matches, box_sum_matches, includes, level, matches }
 import ./plan { Need, Request }
 import ./pixel { Channel }
 import ./rect { Rect, covers }
@@ -33,7 +33,7 @@ pub type Renderer {
 
 spec fn all_match(finished: [Tiles], nodes: [Node], footage: Footage) -> Bool {
   every id in 0..finished.size {
-    every tile in finished[id].images { matches(tile, nodes, footage, id) }
+    every tile in finished[id].images { always_matches(tile, nodes, footage, id) }
   }
 }
 
@@ -52,6 +52,7 @@ pub fn Renderer.new(graph: Graph, footage: Footage, needs: [Need]) -> Renderer {
 pub fn Renderer.render(edit self, request: Request) -> Image {
   claim identical(@graph, old @graph) and identical(@footage, old @footage)
   claim result.rect == request.rect and matches(result, @graph.nodes, @footage, request.node)
+  claim always_matches(result, @graph.nodes, @footage, request.node)
 
   while @finished.size <= request.node { @finish_next_node() }
 
@@ -84,7 +85,7 @@ fn compute(
   proved require id < nodes.size and nodes[id].recipe.reads_below(id)
   proved require all_match(finished, nodes, footage)
   claim all_match(finished, nodes, footage)
-  claim result.rect == rect and matches(result, nodes, footage, id)
+  claim result.rect == rect and always_matches(result, nodes, footage, id)
 
   match nodes[id].recipe {
     :load(file) => {
@@ -96,13 +97,13 @@ fn compute(
     :blur(input, radius) => {
       image = gather(edit finished[input], rect.grown(radius))
       tile = blurred(image, rect, radius)
-      prove every channel: Channel, x: Int, y: Int {
-        if rect.has(x, y) {
-          tile.level(channel, x, y) == level(nodes, footage, id, channel, x, y)
+      prove every whole: Footage, channel: Channel, x: Int, y: Int {
+        if includes(whole, footage) and rect.has(x, y) {
+          tile.level(channel, x, y) == level(nodes, whole, id, channel, x, y)
         }
       } by {
-        if rect.has(x, y) {
-          box_sum_matches(image, nodes, footage, input, channel, x, y, radius)
+        if includes(whole, footage) and rect.has(x, y) {
+          box_sum_matches(image, nodes, whole, input, channel, x, y, radius)
         }
       }
 

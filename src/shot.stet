@@ -2,7 +2,7 @@
 import io
 import ./affected { Patches, affected, differ_only_in }
 import ./full_render { alters_only }
-import ./graph { Graph, NodeId, is_frame, last_step_is_frame }
+import ./graph { Graph, Node, NodeId, is_frame, last_step_is_frame }
 import ./meaning { Footage }
 import ./netpbm
 import ./notation { Frame, Frames }
@@ -177,14 +177,26 @@ fn Shot.identity(self, file: Str) -> (Int, Int)? {
 
 // Reads just the files that the plan takes pixels from.
 pub fn Shot.read_sources(self, needs: [Need]) -> SourceFiles {
+  claim if succeeds {
+    every file: Text { result.has(file) == loads(@graph.nodes, needs, file) }
+  }
+
   var files = SourceFiles()
   for id, node in @graph.nodes {
+    invariant every file: Text { files.has(file) == loads(@graph.nodes[..id], needs, file) }
+
     if node.recipe is :load(file) and not needs[id].region.is_empty() and not files.has(file) {
       files[file] = io.read(@source_path(file))
     }
   }
 
   files
+}
+
+spec fn loads(nodes: [Node], needs: [Need], file: Str) -> Bool {
+  any id in 0..min(nodes.size, needs.size) {
+    nodes[id].recipe is :load(name) and name == file and not needs[id].region.is_empty()
+  }
 }
 
 pub fn decode_sources(files: SourceFiles) -> Footage {
