@@ -140,3 +140,20 @@ pub spec fn alters_only(
     }
   }
 }
+
+// Whether the script makes a step's picture the same at two frames, whatever the sources are.
+// That's so of a still and of a held frame, and of all that's made from those without moving.
+pub spec fn is_same_picture(script: Script, step: Int, one: Frame, other: Frame) -> Bool {
+  decreases step
+
+  if not 0 <= step < script.steps.size { return false }
+  match script.steps[step].op {
+    :source(pattern) => one == other or not pattern.has('#')
+    :shift(input, _, per_frame) => (one == other or (per_frame.x == 0 and per_frame.y == 0))
+      and is_same_picture(script, input, one, other)
+    :blur(input, _) => is_same_picture(script, input, one, other)
+    :mask(first, second) | :layer(first, second) =>
+      is_same_picture(script, first, one, other) and is_same_picture(script, second, one, other)
+    :hold(input, hold) => is_same_picture(script, input, hold.shown_at(one), hold.shown_at(other))
+  }
+}

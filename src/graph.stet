@@ -5,11 +5,11 @@
 // downstream of a held frame or a still is shared too, and later passes only see rectangles.
 part lemmas/graph
 
-import ./full_render { frame_level, step_block_sum, step_level, step_strip_sum }
+import ./full_render { frame_level, is_same_picture, step_block_sum, step_level, step_strip_sum }
 import ./meaning { Footage, block_sum, level, strip_sum }
 import ./notation { Frame, Number, Offset }
 import ./pixel { Channel }
-import ./script { Script, StepId, file_at, known_file_at }
+import ./script { Hold, Script, StepId, file_at, known_file_at }
 
 // A position in `Graph.nodes`.
 pub type NodeId = Size
@@ -65,6 +65,19 @@ pub spec fn is_frame(nodes: [Node], id: Int, script: Script, frame: Frame) -> Bo
 
 pub fn Graph.new(script: Script) -> Graph {
   claim result.unrolls(script)
+
+  // Frames that have the same picture share one node, so it's only computed once.
+  claim every step: StepId, one: Frame, later: Frame {
+    if script.frames.first <= one <= later <= script.frames.last
+        and is_same_picture(script, step, one, later) {
+      result.cell(step, one) == result.cell(step, later)
+    }
+  } by {
+    if script.frames.first <= one <= later <= script.frames.last
+        and is_same_picture(script, step, one, later) {
+      node_is_shared(result, script, step, one, later)
+    }
+  }
 
   var nodes = List<Node>(), sheet = List<List<NodeId>>()
   for frame in script.frames.first..script.frames.last + 1 {
@@ -166,7 +179,8 @@ spec fn follows_script(
 }
 
 // Whether node `id` does what the script says for the step after those in `row`, at the frame after
-// the `earlier` ones. For a hold, it has to be the very node of the frame that's held.
+// the `earlier` ones. For a hold, it has to be the very node of the frame that's held. Any other
+// step has to keep the previous frame's node, if that has the same recipe.
 spec fn is_right_node(
   script: Script,
   nodes: [Node],
@@ -178,6 +192,11 @@ spec fn is_right_node(
   frame = Frame.of(script.frames.first + age) else return false
   if row.size >= script.steps.size or id >= nodes.size { return false }
   recipe = nodes[id].recipe
+  if script.steps[row.size].op is not :hold(_, _) and earlier.last() is some(previous) {
+    kept = previous.get(row.size) else return false
+    if kept >= nodes.size or (nodes[kept].recipe == recipe and id != kept) { return false }
+  }
+
   match script.steps[row.size].op {
     :source(pattern) => recipe is :load(file) and known_file_at(pattern, frame) == file
     :shift(input, start, per_frame) => recipe is :shift(from, by)

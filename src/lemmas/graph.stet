@@ -30,13 +30,7 @@ proof fn node_matches_step(
     == step_level(script, footage, step, frame, channel, x, y)
 
   age = frame - script.frames.first
-  prove is_right_node(
-    script,
-    graph.nodes,
-    graph.sheet[..age],
-    graph.sheet[age][..step],
-    graph.cell(step, frame),
-  )
+  cell_is_right(graph, script, step, frame)
   match script.steps[step].op {
     :source(_) => {}
     :shift(input, start, per_frame) => {
@@ -118,4 +112,78 @@ proof fn strip_matches_step(
     strip_matches_step(graph, script, footage, step, frame, channel, x, top, height - 1)
     node_matches_step(graph, script, footage, step, frame, channel, x, top + height - 1)
   }
+}
+
+// A node is only passed on from one frame to the next, so this goes back a frame at a time.
+proof fn node_is_shared(graph: Graph, script: Script, step: StepId, one: Frame, later: Frame) {
+  require graph.unrolls(script), script.frames.first <= one <= later <= script.frames.last
+  require is_same_picture(script, step, one, later)
+  decreases (step, later - one)
+  claim graph.cell(step, one) == graph.cell(step, later)
+
+  if one < later {
+    previous = Frame(later - 1)
+    cell_is_right(graph, script, step, one)
+    cell_is_right(graph, script, step, previous)
+    cell_is_right(graph, script, step, later)
+    is_same_between(script, step, one, previous, later)
+    node_is_shared(graph, script, step, one, previous)
+    match script.steps[step].op {
+      :source(_) => {}
+      :shift(input, _, _) | :blur(input, _) => node_is_shared(graph, script, input, previous, later)
+      :mask(first, second) | :layer(first, second) => {
+        node_is_shared(graph, script, first, previous, later)
+        node_is_shared(graph, script, second, previous, later)
+      }
+      :hold(input, hold) => {
+        hold_keeps_order(hold, previous, later)
+        node_is_shared(graph, script, input, hold.shown_at(previous), hold.shown_at(later))
+      }
+    }
+  }
+}
+
+proof fn cell_is_right(graph: Graph, script: Script, step: StepId, frame: Frame) {
+  require graph.unrolls(script), step < script.steps.size, script.frames.has(frame)
+
+  spec age = frame - script.frames.first
+  claim is_right_node(
+    script,
+    graph.nodes,
+    graph.sheet[..age],
+    graph.sheet[age][..step],
+    graph.cell(step, frame),
+  )
+}
+
+// A picture never comes back once it has gone, since time never runs backward through a hold.
+proof fn is_same_between(script: Script, step: StepId, one: Frame, middle: Frame, later: Frame) {
+  require one <= middle <= later, is_same_picture(script, step, one, later)
+  decreases step
+  claim is_same_picture(script, step, one, middle) and is_same_picture(script, step, middle, later)
+
+  match script.steps[step].op {
+    :source(_) => {}
+    :shift(input, _, _) | :blur(input, _) => is_same_between(script, input, one, middle, later)
+    :mask(first, second) | :layer(first, second) => {
+      is_same_between(script, first, one, middle, later)
+      is_same_between(script, second, one, middle, later)
+    }
+    :hold(input, hold) => {
+      hold_keeps_order(hold, one, middle)
+      hold_keeps_order(hold, middle, later)
+      is_same_between(
+        script,
+        input,
+        hold.shown_at(one),
+        hold.shown_at(middle),
+        hold.shown_at(later),
+      )
+    }
+  }
+}
+
+proof fn hold_keeps_order(hold: Hold, one: Frame, later: Frame) {
+  require one <= later
+  claim hold.shown_at(one) <= hold.shown_at(later)
 }
