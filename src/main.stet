@@ -60,6 +60,9 @@ PlanOptions is cli.Cli {
 // An option that's malformed, or doesn't suit the script.
 data BadOption { message: Text }
 
+// Nothing is ever removed, renamed or written in place. package.stet keeps the saves in src/output.
+claim never uses files except [files.read, io.save, io.make_folders, io.lock]
+
 fn main() -> u8 {
   command = cli.read<Command>("pixels") catch e { return cli.report(e) }
   run(command) catch e {

@@ -2,6 +2,7 @@
 import bytes { Bytes }
 import io
 import xxh
+import ./graph { Node }
 import ./image { Image }
 import ./netpbm
 import ./notation { Frame, rect_text }
@@ -23,13 +24,31 @@ pub type OutputFolder { path: Path, canvas: Rect }
 
 // Refuses a folder that holds any source, since a frame could replace it.
 pub fn OutputFolder.open(path: Path, shot: Shot) -> OutputFolder {
-  for node in shot.graph.nodes {
+  claim if succeeds {
+    result.path == path and every node in shot.graph.nodes { is_outside(node, path) }
+  }
+
+  for id, node in shot.graph.nodes {
+    invariant every done in shot.graph.nodes[..id] { is_outside(done, path) }
+
     if node.recipe is :load(file) and io.is_within(shot.source_path(file), path) {
       fail BadInput { message: "the output folder mustn't hold a source, but it would hold {file}" }
     }
   }
 
   OutputFolder { path, canvas: shot.script.canvas }
+}
+
+// Whether the node's file, if it has one, has been found to lie outside the folder.
+spec fn is_outside(node: Node, folder: Path) -> Bool {
+  if node.recipe is :load(file) {
+    any Shot.source_path(_, name) returned source {
+      name == file
+        and any io.is_within(inner, outer) returned false { inner == source and outer == folder }
+    }
+  } else {
+    true
+  }
 }
 
 // Makes the folder if it's missing, and waits until no other run is writing there.

@@ -41,6 +41,14 @@ cp demo/dusk.ppm dusk.ppm
 ln -sf ../demo/dusk.ppm frames/0001.ppm
 expect_exit 1 "$PROGRAM" render demo/shot.comp --out frames
 cmp demo/dusk.ppm dusk.ppm
+ln -s demo alias
+expect_exit 1 "$PROGRAM" update demo/shot.comp --out alias
+expect_text err "mustn't hold a source"
+mkdir demo/final
+mv demo/dusk.ppm demo/final/0001.ppm
+ln -s final/0001.ppm demo/dusk.ppm
+expect_exit 1 "$PROGRAM" render demo/shot.comp --out demo/final
+cmp demo/final/0001.ppm dusk.ppm
 ln -sf ../dusk.ppm demo/dusk.ppm
 expect_exit 1 "$PROGRAM" render demo/shot.comp
 
