@@ -10,7 +10,6 @@ import ./netpbm
 import ./output { Digest, OutputFolder, Record }
 import ./plan { Need }
 import ./rect { Rect }
-import ./region { Region }
 import ./render { Renderer }
 import ./report
 import ./script { Script, file_at }
@@ -181,9 +180,7 @@ fn print_affected(shot: Shot, source: Str, options: AffectedOptions) {
   patch = notation.read_rect(options.patch)
     else fail BadOption { message: "--patch has to be WxH+X+Y" }
   frames = chosen_frames(shot.script, options.frames)
-  files = shot.with_linked_files(Set.of(frames.list().map(frame => file_at(pattern, frame))))
-  patches = Map.of(files.keys(), file => (file, Region.of(patch)))
-  regions = shot.affected_output(patches)
+  regions = shot.affected_output(shot.patches(pattern, frames, patch))
   io.write_stdout(report.affected_output(shot.script, regions))
   print_work(shot, shot.plan_regions(regions))
 }

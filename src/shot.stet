@@ -10,7 +10,7 @@ import ./parse { parse }
 import ./plan { Need, Request, asks_for, is_read, plan }
 import ./rect { Rect }
 import ./region { Region }
-import ./script { Script }
+import ./script { Script, file_at, known_file_at }
 
 // Something that's wrong in one of the user's files.
 pub data BadInput { message: Text }
@@ -152,9 +152,27 @@ pub fn Shot.source_path(self, file: Str) -> Path {
   @folder.inside(file) else fail BadInput { message: "{file} isn't within the script's folder" }
 }
 
+// Puts a patch on the file that a source has at each of these frames.
+pub fn Shot.patches(self, pattern: Str, frames: Frames, patch: Rect) -> Patches {
+  claim if succeeds {
+    every at in 0..frames.count() {
+      if known_file_at(pattern, Frame(frames.first + at)) is some(file) {
+        result.get(file) is some(region) and region.rects == [patch]
+      }
+    }
+  }
+
+  files = @with_linked_files(Set.of(frames.list().map(frame => file_at(pattern, frame))))
+  Map.of(files.keys(), file => (file, Region.of(patch)))
+}
+
 // Returns these files, along with each source that's another name for one of them. Animators often
 // repeat a drawing by linking to it, and then one edit changes both.
-pub fn Shot.with_linked_files(self, take files: Set<Text>) -> Set<Text> {
+fn Shot.with_linked_files(self, take files: Set<Text>) -> Set<Text> {
+  claim if succeeds {
+    every file in old files { result.has(file) }
+  }
+
   var identities = Set<(Int, Int)>()
   for file in files {
     if @identity(file) is some(identity) { identities.add(identity) }
