@@ -9,7 +9,7 @@ import ./full_render { frame_level, is_same_picture, step_block_sum, step_level,
 import ./meaning { Footage, block_sum, level, strip_sum }
 import ./notation { Frame, Number, Offset }
 import ./pixel { Channel }
-import ./script { Hold, Script, StepId, file_at, known_file_at }
+import ./script { Script, StepId, file_at, known_file_at }
 
 // A position in `Graph.nodes`.
 pub type NodeId = Size

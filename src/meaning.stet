@@ -1,5 +1,6 @@
-// What a full render is: the value of every pixel of every node, with no regions, plan or reuse.
-// It's never run. The claims about rendering and about changes are stated against it.
+// The value of every pixel of every node, with no regions, plan or reuse. It's never run. The
+// claims about nodes are stated against it, and graph.stet proves that it agrees with
+// full_render.stet.
 part lemmas/meaning
 
 import ./blur { box_mean, box_sum, column_sum }

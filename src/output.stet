@@ -28,9 +28,7 @@ pub fn OutputFolder.open(path: Path, shot: Shot) -> OutputFolder {
     result.path == path and every node in shot.graph.nodes { is_outside(node, path) }
   }
 
-  for id, node in shot.graph.nodes {
-    invariant every done in shot.graph.nodes[..id] { is_outside(done, path) }
-
+  for node in shot.graph.nodes {
     if node.recipe is :load(file) and io.is_within(shot.source_path(file), path) {
       fail BadInput { message: "the output folder mustn't hold a source, but it would hold {file}" }
     }

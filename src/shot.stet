@@ -100,7 +100,6 @@ pub fn Shot.affected_output(self, patches: Patches) -> List<Region> {
   } by {
     if differ_only_in(before, after, patches) and at < by_frame.size {
       last_step_is_frame(@graph, @script, Frame(@script.frames.first + at))
-      prove @output(@script.frames.first + at) < by_node.size
     }
   }
 
@@ -201,8 +200,6 @@ pub fn Shot.read_sources(self, needs: [Need]) -> SourceFiles {
 
   var files = SourceFiles()
   for id, node in @graph.nodes {
-    invariant every file: Text { files.has(file) == loads(@graph.nodes[..id], needs, file) }
-
     if node.recipe is :load(file) and not needs[id].region.is_empty() and not files.has(file) {
       files[file] = io.read(@source_path(file))
     }

@@ -133,7 +133,6 @@ pub fn Update.apply(self, folder: OutputFolder, needs: [Need]) {
 
   var renderer = Renderer(@shot.graph, @footage, needs), digests = List<Digest>()
   for at, frame in @shot.script.frames.list() {
-    invariant identical(renderer.graph, @shot.graph) and identical(renderer.footage, @footage)
     invariant digests.size == at and every i in 0..at { @is_settled(i, digests[i]) }
 
     var image = match @intact[at] {

@@ -13,7 +13,7 @@ pub proof fn last_step_is_frame(graph: Graph, script: Script, frame: Frame) {
   }
 }
 
-// A step's node has the step's pixels. These three lemmas follow the recursion of `level`.
+// A step's node has the step's pixels. This and the next two follow the recursion of `level`.
 proof fn node_matches_step(
   graph: Graph,
   script: Script,
@@ -123,7 +123,6 @@ proof fn node_is_shared(graph: Graph, script: Script, step: StepId, one: Frame, 
 
   if one < later {
     previous = Frame(later - 1)
-    cell_is_right(graph, script, step, one)
     cell_is_right(graph, script, step, previous)
     cell_is_right(graph, script, step, later)
     is_same_between(script, step, one, previous, later)
@@ -135,10 +134,8 @@ proof fn node_is_shared(graph: Graph, script: Script, step: StepId, one: Frame, 
         node_is_shared(graph, script, first, previous, later)
         node_is_shared(graph, script, second, previous, later)
       }
-      :hold(input, hold) => {
-        hold_keeps_order(hold, previous, later)
+      :hold(input, hold) =>
         node_is_shared(graph, script, input, hold.shown_at(previous), hold.shown_at(later))
-      }
     }
   }
 }
@@ -169,21 +166,12 @@ proof fn is_same_between(script: Script, step: StepId, one: Frame, middle: Frame
       is_same_between(script, first, one, middle, later)
       is_same_between(script, second, one, middle, later)
     }
-    :hold(input, hold) => {
-      hold_keeps_order(hold, one, middle)
-      hold_keeps_order(hold, middle, later)
-      is_same_between(
-        script,
-        input,
-        hold.shown_at(one),
-        hold.shown_at(middle),
-        hold.shown_at(later),
-      )
-    }
+    :hold(input, hold) => is_same_between(
+      script,
+      input,
+      hold.shown_at(one),
+      hold.shown_at(middle),
+      hold.shown_at(later),
+    )
   }
-}
-
-proof fn hold_keeps_order(hold: Hold, one: Frame, later: Frame) {
-  require one <= later
-  claim hold.shown_at(one) <= hold.shown_at(later)
 }
