@@ -76,6 +76,9 @@ fn main() -> u8 {
 }
 
 fn run(command: Command) {
+  // A Renderer computes no pixel twice, so with only one of them, nor does a command.
+  claim Renderer.new.calls.size <= 1
+
   match command {
     :plan(script, options) => print_plan(open(script), options)
     :render(script, options) => render_frames(open(script), options)
@@ -99,6 +102,15 @@ fn render_frames(shot: Shot, options: RenderOptions) {
   claim before OutputFolder.save(_, frame, image) { is_as_requested(image, shot.script, frame) }
   claim before netpbm.encode_plain(image, _) {
     last Shot.request(_, frame, _) returned _ and is_as_requested(image, shot.script, frame)
+  }
+
+  // The renderer follows the plan for just the chosen frames and rectangle.
+  claim before Renderer.new(_, _, followed) {
+    any Shot.plan(_, wanted_frames, wanted_rect) returned planned {
+      planned == followed
+        and (any chosen_frames(_, _) returned chosen { chosen == wanted_frames })
+        and any chosen_rect(_, _) returned chosen { chosen == wanted_rect }
+    }
   }
 
   // A record has the sources that were rendered, and the digest of each whole frame.

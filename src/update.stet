@@ -105,6 +105,7 @@ pub fn Update.prepare(shot: Shot, folder: OutputFolder) -> Update {
 // update redoes them whole.
 pub fn Update.apply(self, folder: OutputFolder, needs: [Need]) {
   proved require needs == @shot.plan_regions(@stale)
+  claim before Renderer.new(_, _, followed) { followed == needs }
 
   // Each frame that's saved is a full render of the new sources, if those that were read back were
   // full renders of the recorded ones.
