@@ -62,19 +62,28 @@ A script has a `size` line, a `frames` line, and then a step on each line. A ste
 Sources are PGM or PPM files, plain or binary, or PAM files, which can have alpha. They lie in the script's folder or below it. Frames are saved over black, as 0001.ppm and so on.
 
 ## What's proved, and what's tested
-[src/meaning.stet](src/meaning.stet) defines each pixel of a full render. These are proved for any script and any images:
-- A rendered region matches the same region of a full render, pixel for pixel.
-- Every pixel that a change alters lies in the affected regions, whether its patches were given or found by comparing the sources. An update gives the stale pixels their full-render values, and touches no others.
-- Every frame of a hold is the very picture that's held, and a render computes no pixel of any picture twice.
-- A pixel is planned only if it's requested or a planned pixel is made from it, and a render computes only planned rectangles.
-- A dry run saves no file.
+[src/full_render.stet](src/full_render.stet) defines each pixel of each frame, straight from the script's steps. The proofs start from a script, options and images that have been read, and stop at the images and regions that are handed over to be saved or printed.
 
-That a render has the pixels that it's about to read, and hasn't dropped them early, is checked on every read. The build and the runtime keep all writes inside the `--out` folder.
+These are proved for any script and any images:
+- Each image that `render` saves or prints is the chosen rectangle of its frame's full render, pixel for pixel, whatever is in the files that it didn't need.
+- Every output pixel that a change alters lies in its frame's affected region, whether the patches were given or found by comparing the sources.
+- Every frame of a hold is the very picture that's held. The steps after a held frame or a still are shared among frames too, as long as they don't move. No command computes a pixel of any picture twice.
+- A pixel is planned if, and only if, it's requested, or is stale in an update, or a planned pixel is made from it. Only planned rectangles are computed, and only the files that they need are loaded.
+- An update saves every frame that has a stale pixel before it saves its record. It builds on a frame only if the record is of the same script and has that frame's digest. Each frame that it saves or leaves is then a full render of the new sources, **provided that** a file with the recorded digest reads back as a render of the recorded sources.
+- A record is given the sources that were rendered, and the digest of each whole frame.
+- A dry run saves no file, and no command removes one. An output folder is only accepted once the system has said that each source lies outside it.
+
+These are checked as it runs:
+- That a render has the pixels that it's about to read, and hasn't dropped them early, on every read.
+- That the record matches its checksum, and each frame its digest. Both are 64-bit hashes, which catch damage and not forgery.
+- That all writes stay inside the `--out` folder.
 
 The rest is only tested:
-- Reading scripts, options and images, picking each frame's output picture, and writing frames and listings. Renders and updates of random shots are compared with a slow model, which also confirms exactly which pixels get computed.
-- That the steps after a held frame or a still are shared among frames too.
+- Reading scripts, options and images, naming the file that a source has at a frame, and finding the sources that are links to a patched file.
+- Writing frames, tables and the record, and so the proviso above. A record with any one bit flipped is refused.
+- That each command passes these parts the right values, where the list above doesn't say so, and that `render` leaves out no frame.
 - That an update leaves what a fresh render would, even after a kill, a power cut or a failing disk, or beside another run.
-- That an output folder which holds a source is refused.
+
+All four commands are run on random shots and compared with a slow model, which decides for itself which frames share a picture. The printed tables are read back, and have to hold every altered pixel and just the work that's needed. The edits include paint, alpha alone and a new size.
 
 A nine-step shot of 48 frames at 1920x1080 renders in about 3 seconds and 120 MB.
