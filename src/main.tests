@@ -1,7 +1,10 @@
 // These tests run the real main on a simulated machine.
 import file_details
+import io
+import tasks
 import server/scenarios {
-  CommandResult, check_concurrent, main_host, read_file_bytes, remove_file, run_command, write_file,
+  CommandResult, check_concurrent, main_host, read_file_bytes, remove_file, run_command,
+  start_command, write_file,
 }
 import ./drawings { Drawings, Edit, Place, Side, Stroke, changed_spots }
 import ./image { Image }
@@ -403,5 +406,28 @@ test "two runs on one folder act as if one ran after the other" with scenarios {
     write_file("shot/b.comp", "{script_text}\nsoft = blur out by 1")
     write_file("shot/dot1.pgm", "P2 1 1 255 50")
     check_concurrent(each(Concurrent.all).arguments, each(Concurrent.all).arguments)
+  })
+}
+
+test "a run that waits its turn renders the files as they are when its turn comes" with scenarios {
+  with_shot(() => {
+    render_shot()
+    (waiting, _) = tasks.all(
+      () => {
+        process = start_command("{each("render", "update")} shot/a.comp --out out")
+        scenarios.wait(1s)
+        expect process.exit_code() is none
+        write_file("shot/a.comp", "{script_text}\nsoft = blur out by 1")
+        write_file("shot/dot1.pgm", "P2 1 1 255 50")
+        process
+      },
+      () => main_host().run_function(() => {
+        _lock = io.lock("out/")
+        _ = tasks.sleep(5s)
+      }),
+    )
+
+    expect waiting.wait_for_exit(5s) == 0
+    expect_fresh_frames()
   })
 }
