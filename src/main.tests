@@ -1,6 +1,7 @@
 // These tests run the real main on a simulated machine.
 import file_details
 import io
+import sim
 import tasks
 import server/scenarios {
   CommandResult, check_concurrent, main_host, read_file_bytes, remove_file, run_command,
@@ -428,6 +429,32 @@ test "a run that waits its turn renders the files as they are when its turn come
     )
 
     expect waiting.wait_for_exit(5s) == 0
+    expect_fresh_frames()
+  })
+}
+
+const max_file_operations = 90
+
+test "a slower run never undoes an edit that an update has rendered" with scenarios {
+  set_time_limit(120s)
+  with_shot(() => {
+    render_shot()
+    command = each("render", "update")
+    operation = each(1..=max_file_operations)
+    (slower, updated) = sim.pause_at_file_operation(
+      operation,
+      2s,
+      () => run_command("{command} shot/a.comp --out out"),
+      _ => {
+        write_file("shot/a.comp", "{script_text}\nsoft = blur out by 1")
+        write_file("shot/dot1.pgm", "P2 1 1 255 50")
+        run_command("update shot/a.comp --out out").exit_code
+      },
+    )
+
+    // The last run ends before its pause, so no operation was left out.
+    expect updated is none or (operation < max_file_operations and updated == 0)
+    expect slower.exit_code == 0
     expect_fresh_frames()
   })
 }
