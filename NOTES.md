@@ -26,4 +26,4 @@
 - render.record ends with a checksum. One that fails it isn't usable, and nor is one from before there was a checksum. That guards against damage and hand edits, and not against someone who forges the checksum too.
 - `update` renders everything if there's no usable record, or if the script has changed in more than comments and spacing. It renders a frame whole if that's missing or was altered, so retouching an output frame doesn't last.
 - A patch that `update` finds is the box around changed pixels that touch. Past 32 in one file, nearby ones are joined.
-- Runs that share an output folder wait their turn.
+- Runs that share an output folder wait their turn, and render the script and sources as they are when it comes. So a run that's refused for a bad option or source may leave a new, empty folder.

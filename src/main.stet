@@ -81,14 +81,24 @@ fn run(command: Command) {
 
   match command {
     :plan(script, options) => print_plan(open(script), options)
-    :render(script, options) => render_frames(open(script), options)
+    :render(script, options) => {
+      _lock = if options.out is some(out) { wait_for_turn(script, out) } else { none }
+      render_frames(open(script), options)
+    }
     :affected(script, source, options) => print_affected(open(script), source, options)
-    :update(script, options) => update_frames(open(script), options)
+    :update(script, options) => update_frames(script, options)
   }
 }
 
 fn open(script: cli.File) -> Shot {
   Shot.open(script.path(), script.text(), "{script.setting().parent_folder()}")
+}
+
+// Files may be edited during the wait, so callers open the shot again afterward. It's only opened
+// here so that a bad script or folder is refused at once, and no folder is made for it.
+fn wait_for_turn(script: cli.File, out: cli.File, is_dry_run: Bool = false) -> io.Lock? {
+  folder = OutputFolder.open(out.path(), open(script))
+  if is_dry_run { folder.lock_to_read() } else { some(folder.lock()) }
 }
 
 fn print_plan(shot: Shot, options: PlanOptions) {
@@ -135,7 +145,6 @@ fn render_frames(shot: Shot, options: RenderOptions) {
   var renderer = Renderer(shot.graph, footage, needs)
   if options.out is some(out) {
     folder = OutputFolder.open(out.path(), shot)
-    _lock = folder.lock()
     var digests = List<Digest>()
     for at, frame in frames.list() {
       invariant identical(renderer.graph, shot.graph) and identical(renderer.footage, footage)
@@ -171,11 +180,12 @@ spec fn is_as_requested(image: Image, script: Script, frame: Frame) -> Bool {
     }
 }
 
-fn update_frames(shot: Shot, options: UpdateOptions) {
+fn update_frames(script: cli.File, options: UpdateOptions) {
   claim if options.dry_run { io.save never called and io.make_folders never called }
 
+  _lock = wait_for_turn(script, options.out, options.dry_run)
+  shot = open(script)
   folder = OutputFolder.open(options.out.path(), shot)
-  _lock = if options.dry_run { folder.lock_to_read() } else { some(folder.lock()) }
   update = Update.prepare(shot, folder)
   needs = shot.plan_regions(update.stale)
 
