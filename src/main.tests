@@ -458,3 +458,45 @@ test "a slower run never undoes an edit that an update has rendered" with scenar
     expect_fresh_frames()
   })
 }
+
+fn link_frame(frame: Int, target: Int, is_hard: Bool) {
+  (name, target_name) = ("000{frame}.ppm", "000{target}.ppm")
+  remove_file("out/{name}")
+  main_host().run_function(() => if is_hard {
+    file_details.make_hard_link("out/{target_name}", "out/{name}")
+  } else {
+    file_details.make_symlink(system.any_path(target_name), "out/{name}")
+  })
+}
+
+// What a viewer would show for each frame in a folder. Unlike `read_file_bytes`, it follows links.
+fn frames_in(folder: Path) -> List<List<u8>> {
+  main_host()
+    .run_function(
+      () => ["0001.ppm", "0002.ppm", "0003.ppm", "0004.ppm"].map(
+        name => io.read("{folder}/{name}") catch e { panic("{e}") }
+      )
+    )
+}
+
+// Frames 1 to 3 are one held drawing, and frame 4 has another that's just like it.
+fn render_equal_frames() {
+  write_file(
+    "shot/a.comp",
+    "size 1x1\nframes 1-4\ndot = source dot#.pgm\nout = hold dot frames 1-3",
+  )
+  write_file("shot/dot4.pgm", "P2 1 1 255 100")
+  render_shot()
+}
+
+test "an update doesn't alter a frame by way of a link to another" with scenarios {
+  with_shot(() => {
+    render_equal_frames()
+    link_frame(4, target: 1, is_hard: false)
+    write_file("shot/dot1.pgm", "P2 1 1 255 50")
+    result = run_command("update shot/a.comp --out out")
+    expect frames_in("out")[3].ends_with([100, 100, 100])
+    expect result
+      == refused(1, "a frame in the output folder can't be a symbolic link, but 0004.ppm is")
+  })
+}
