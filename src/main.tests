@@ -500,3 +500,25 @@ test "an update doesn't alter a frame by way of a link to another" with scenario
       == refused(1, "a frame in the output folder can't be a symbolic link, but 0004.ppm is")
   })
 }
+
+test "however frames are linked, a run gives the right ones or changes none" with scenarios {
+  with_shot(() => {
+    render_equal_frames()
+    (frame, target, is_hard) = (each(1..=4), each(1..=4), each(false, true))
+    if frame == target { return }
+    link_frame(frame, target, is_hard)
+    write_file("shot/dot{each(1, 4)}.pgm", "P2 1 1 255 50")
+    expect run_command("render shot/a.comp --out fresh").exit_code == 0
+    (before, fresh) = (frames_in("out"), frames_in("fresh"))
+    (command, expected) = each(
+      ("update shot/a.comp", fresh),
+      ("render shot/a.comp", fresh),
+      ("render shot/a.comp --frames 1", fresh[..1] + before[1..]),
+    )
+
+    // A save replaces just one of a file's hard links, so those need no refusing.
+    exit_code = run_command("{command} --out out").exit_code
+    expect frames_in("out") == if exit_code == 0 { expected } else { before }
+    if is_hard { expect exit_code == 0 }
+  })
+}
