@@ -21,6 +21,7 @@
 - `affected` applies a patch to every name of the same file, so it includes a drawing that's a link to the patched one.
 - Only the source files that a request needs have to exist, and they're all read before any frame is saved.
 - A source can't be a link that leaves the script's folder, and the output folder can't hold a source at any depth.
+- An output folder is refused if one of the shot's frames there is a symbolic link. Hard links are fine, and so are links under other names.
 - A saved region has its rectangle in its name, as in 0004.2x1+2+1.ppm. `update` leaves those alone, and no command removes a file.
 - Only a render of the whole shot, or an update, writes render.record.
 - render.record ends with a checksum. One that fails it isn't usable, and nor is one from before there was a checksum. That guards against damage and hand edits, and not against someone who forges the checksum too.

@@ -433,7 +433,7 @@ test "a run that waits its turn renders the files as they are when its turn come
   })
 }
 
-const max_file_operations = 90
+const max_file_operations = 120
 
 test "a slower run never undoes an edit that an update has rendered" with scenarios {
   set_time_limit(120s)
@@ -519,6 +519,6 @@ test "however frames are linked, a run gives the right ones or changes none" wit
     // A save replaces just one of a file's hard links, so those need no refusing.
     exit_code = run_command("{command} --out out").exit_code
     expect frames_in("out") == if exit_code == 0 { expected } else { before }
-    if is_hard { expect exit_code == 0 }
+    expect exit_code == if is_hard { 0 } else { 1 }
   })
 }

@@ -1,5 +1,6 @@
 // The folder that frames are saved in. No other module writes files.
 import bytes { Bytes }
+import file_details
 import io
 import xxh
 import ./graph { Node }
@@ -22,7 +23,8 @@ const checksum_size = 8
 
 pub type OutputFolder { path: Path, canvas: Rect }
 
-// Refuses a folder that holds any source, since a frame could replace it.
+// Refuses a folder that holds any source, since a frame could replace it. Also refuses one in which
+// a frame is a symbolic link, since saving another frame could change what that one shows.
 pub fn OutputFolder.open(path: Path, shot: Shot) -> OutputFolder {
   claim if succeeds {
     result.path == path and every node in shot.graph.nodes { is_outside(node, path) }
@@ -34,7 +36,19 @@ pub fn OutputFolder.open(path: Path, shot: Shot) -> OutputFolder {
     }
   }
 
-  OutputFolder { path, canvas: shot.script.canvas }
+  folder = OutputFolder { path, canvas: shot.script.canvas }
+  for frame in shot.script.frames.list() { folder.refuse_link(frame) }
+
+  folder
+}
+
+fn OutputFolder.refuse_link(self, frame: Frame) {
+  if file_details.metadata(@frame_path(frame, @canvas), follow: false)?.kind == :link {
+    name = @frame_name(frame, @canvas)
+    fail BadInput {
+      message: "a frame in the output folder can't be a symbolic link, but {name} is",
+    }
+  }
 }
 
 // Whether the node's file, if it has one, has been found to lie outside the folder.
@@ -103,9 +117,12 @@ fn decode_record(contents: [u8]) -> Record? {
   bytes.try_decode<Record>(contents[..end])
 }
 
-// A part of a frame has its rectangle in its name, so that it can't be taken for the whole.
 fn OutputFolder.frame_path(self, frame: Frame, rect: Rect) -> Path {
+  "{@path}/{@frame_name(frame, rect)}"
+}
+
+// A part of a frame has its rectangle in its name, so that it can't be taken for the whole.
+fn OutputFolder.frame_name(self, frame: Frame, rect: Rect) -> Text {
   part = if rect == @canvas { "" } else { ".{rect_text(rect)}" }
-  name = "{frame.zero_pad(4)}{part}.ppm"
-  "{@path}/{name}"
+  "{frame.zero_pad(4)}{part}.ppm"
 }
