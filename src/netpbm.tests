@@ -38,3 +38,12 @@ test "damage never causes a panic" (is_pam: Bool, position: u8, new_byte: u8?) {
   if new_byte is some(byte) { bytes[index] = byte } else { bytes.truncate(index) }
   _ = decode(bytes) catch _ { return }
 }
+
+test "a PAM's pixels start on the line after ENDHDR" {
+  header = "P7\nWIDTH 2\nHEIGHT 1\nDEPTH 1\nMAXVAL 255\nENDHDR{each(" ", "\r")}\n"
+  expect read_levels(header + "a ") == [[97, 97, 97, 255], [32, 32, 32, 255]]
+}
+
+test "a PAM that says it has no alpha doesn't get one from a spare channel" {
+  expect decode(pam.replace("RGB_ALPHA", "RGB") + "abc\0") fails BadImage(_)
+}
