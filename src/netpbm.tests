@@ -47,3 +47,37 @@ test "a PAM's pixels start on the line after ENDHDR" {
 test "a PAM that says it has no alpha doesn't get one from a spare channel" {
   expect decode(pam.replace("RGB_ALPHA", "RGB") + "abc\0") fails BadImage(_)
 }
+
+// The channels of each kind of PAM, from the format's manual. Y is gray.
+table Tuple  | word: Str             | channels: Str {
+  bit        | "BLACKANDWHITE"       | "Y"
+  bit_alpha  | "BLACKANDWHITE_ALPHA" | "YA"
+  gray       | "GRAYSCALE"           | "Y"
+  gray_alpha | "GRAYSCALE_ALPHA"     | "YA"
+  rgb        | "RGB"                 | "RGB"
+  rgb_alpha  | "RGB_ALPHA"           | "RGBA"
+}
+
+test "a PAM is read as its header says, however that's laid out, or else refused" (
+  first_line: u8,
+  picks: [u8; 4],
+) {
+  (tuple, depth) = (each(Tuple.all), each(1..=4))
+  line_end = each("\n", "\r\n", " \t\n", "\n\n# a comment\n")
+  lines = ["WIDTH 1", "HEIGHT 1", "DEPTH {depth}", "MAXVAL 255", "TUPLTYPE {tuple.word}"]
+  var header = "P7{line_end}"
+  for at in 0..lines.size { header.add(lines[(at + first_line) % lines.size] + line_end) }
+
+  // Most of these samples could be taken for a part of the header.
+  samples = picks.map(pick => "\n\r #a".bytes[pick % 5])
+  file = concat([header, "ENDHDR", line_end.cut('\n').0, "\n", samples[..depth]])
+  if depth != tuple.channels.size {
+    expect decode(file) fails BadImage(_)
+    return
+  }
+
+  alpha = tuple.channels.find('A').map(at => Int(samples[at])) else 255
+  colors = "RGB".bytes.map(color => Int(samples[tuple.channels.find(color) else 0]))
+  shown = colors.map(color => model.nearest(color * alpha, 255))
+  expect read_levels(file) == [[shown[0], shown[1], shown[2], alpha]]
+}
