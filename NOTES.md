@@ -14,6 +14,7 @@
 
 ## Other rules
 - Pixels have 8 bits a channel, with color premultiplied by alpha. Each step rounds to the nearest level, and a matte's brightness rounds down. Deeper sources are scaled to 8 bits as they're read.
+- A PAM is refused if its DEPTH isn't the number of channels that its TUPLTYPE has. With no TUPLTYPE, a depth of 2 or 4 ends with alpha.
 - Steps aren't cropped to the frame, so pixels that are shifted out of it can be blurred or shifted back in.
 - What's needed and what's affected go by geometry, and not by what the pixels hold. A rectangle counts even where it's clear, masked out or hidden by another layer.
 - Numbers in scripts and options have at most six digits. There's no other limit on size, so a huge blur can run out of memory. `plan` shows the sizes without computing them.

@@ -6,6 +6,7 @@ import ./rect { Rect }
 pub table BadImage | message: Str {
   unknown_format   | "it isn't a PGM, PPM or PAM image"
   bad_header       | "its header is damaged"
+  wrong_depth      | "its DEPTH isn't the number of channels that its TUPLTYPE has"
   bad_sample       | "a sample isn't a number from 0 to the header's maximum"
   too_short        | "it has fewer pixels than its header says"
   too_long         | "it has more pixels than its header says"
@@ -34,6 +35,7 @@ pub fn decode(bytes: [u8]) -> Image {
 
 fn Reader.header(edit self) -> Header {
   var width = 0, height = 0, depth = 0, max_sample = 0
+  var named_depths = List<Int>()
   format = @word()
   match format {
     "P2" | "P3" | "P5" | "P6" => {
@@ -48,9 +50,8 @@ fn Reader.header(edit self) -> Header {
         "HEIGHT" => height = @header_number()
         "DEPTH" => depth = @header_number()
         "MAXVAL" => max_sample = @header_number()
-        "TUPLTYPE" => if not known_tuple_types.has(@word().utf8_lossy()) {
-          fail BadImage.bad_header
-        }
+        "TUPLTYPE" =>
+          named_depths.push(tuple_depth(@word().utf8_lossy()) else fail BadImage.bad_header)
         "ENDHDR" => break
         else => fail BadImage.bad_header
       }
@@ -62,15 +63,27 @@ fn Reader.header(edit self) -> Header {
     fail BadImage.bad_header
   }
 
-  // One blank ends the header. Any that follow it may be samples.
+  if named_depths.any(named => named != depth) { fail BadImage.wrong_depth }
+
+  // A newline ends a PAM's header, and any one blank the others'. What follows may be samples.
   @skip_comment()
-  _ = @byte()
+  if format == "P7" {
+    @at = @bytes.skip(@at, blanks_in_line)
+    if @byte() != '\n' { fail BadImage.bad_header }
+  } else {
+    _ = @byte()
+  }
+
   Header { width, height, depth, max_sample, is_plain: format is "P2" | "P3" }
 }
 
-const known_tuple_types: List<Text> = [
-  "BLACKANDWHITE", "BLACKANDWHITE_ALPHA", "GRAYSCALE", "GRAYSCALE_ALPHA", "RGB", "RGB_ALPHA",
-]
+table tuple_depth(tuple_type: Str) -> Int? {
+  "BLACKANDWHITE" or "GRAYSCALE"             => 1
+  "BLACKANDWHITE_ALPHA" or "GRAYSCALE_ALPHA" => 2
+  "RGB"                                      => 3
+  "RGB_ALPHA"                                => 4
+  else                                       => none
+}
 
 fn Reader.header_number(edit self) -> Int { @word().parse_digits(10) else fail BadImage.bad_header }
 
@@ -110,6 +123,7 @@ fn Reader.byte(edit self) -> u8 {
 }
 
 const blanks = ascii_set(" \t\r\n\u{b}\u{c}")
+const blanks_in_line = ascii_set(" \t\r")
 
 // Returns the next word after any blanks and comments, which is empty at the end of the file.
 fn Reader.word(edit self) -> [u8] {

@@ -20,6 +20,7 @@ test "a damaged file is refused" {
   expect decode(each("", "GIF89a", "P1 1 1 0")) fails :unknown_format
   expect decode(each("P2 0 1 9 0", "P2 1 1 0 0", "P2 1 x", "P7 WIDTH 1")) fails :bad_header
   expect decode(pam.replace("RGB_ALPHA", "CMYK") + "abcd") fails :bad_header
+  expect decode(pam.replace("ENDHDR\n", "ENDHDR ") + "abcd") fails :bad_header
   expect decode(each("P2 1 1 9 10", "P2 1 1 9 -1", "P5 1 1 9 A")) fails :bad_sample
   expect decode(each("P2 2 1 9 1", "P6 1 1 255 ab", "P5 9999999999 9999999999 9 ")) fails :too_short
   expect decode("P2 1 1 9 1 2") fails :too_long
@@ -45,7 +46,7 @@ test "a PAM's pixels start on the line after ENDHDR" {
 }
 
 test "a PAM that says it has no alpha doesn't get one from a spare channel" {
-  expect decode(pam.replace("RGB_ALPHA", "RGB") + "abc\0") fails BadImage(_)
+  expect decode(pam.replace("RGB_ALPHA", "RGB") + "abc\0") fails :wrong_depth
 }
 
 // The channels of each kind of PAM, from the format's manual. Y is gray.
@@ -72,7 +73,7 @@ test "a PAM is read as its header says, however that's laid out, or else refused
   samples = picks.map(pick => "\n\r #a".bytes[pick % 5])
   file = concat([header, "ENDHDR", line_end.cut('\n').0, "\n", samples[..depth]])
   if depth != tuple.channels.size {
-    expect decode(file) fails BadImage(_)
+    expect decode(file) fails :wrong_depth
     return
   }
 
