@@ -1,4 +1,5 @@
 // These tests run the real main on a simulated machine.
+import codec
 import file_details
 import io
 import sim
@@ -520,5 +521,22 @@ test "however frames are linked, a run gives the right ones or changes none" wit
     exit_code = run_command("{command} --out out").exit_code
     expect frames_in("out") == if exit_code == 0 { expected } else { before }
     expect exit_code == if is_hard { 0 } else { 1 }
+  })
+}
+
+// An earlier release saved this for the shot below, whose PAM it read one sample out of place.
+const earlier_record = "83d802944f2feaeb0121e6300d1b8d8367581e73697a65203278310a6672616d657320310a"
+  + "61203d20736f7572636520616241615831503720574944544820322048454947485420312044455054482031204d"
+  + "415856414c2032353520454e44484452200a6120972232a3a5c88cf0"
+
+test "an update doesn't keep frames that an earlier release rendered differently" with scenarios {
+  with_shot(() => {
+    write_file("shot/a.comp", "size 2x1\nframes 1\na = source a")
+    write_file("shot/a", "P7 WIDTH 2 HEIGHT 1 DEPTH 1 MAXVAL 255 ENDHDR \na ")
+    write_file("out/0001.ppm", "P6\n2 1\n255\n\n\n\naaa")
+    write_file("out/render.record", codec.from_hex(earlier_record) else panic("it's hex"))
+    printed = update_shot()
+    expect grays("out/0001.ppm") == [97, 32]
+    expect printed.starts_with("The folder has no usable record, so everything is rendered.")
   })
 }
