@@ -4,6 +4,7 @@ import file_details
 import io
 import sim
 import tasks
+import xxh
 import server/scenarios {
   CommandResult, check_concurrent, main_host, read_file_bytes, remove_file, run_command,
   start_command, write_file,
@@ -538,5 +539,39 @@ test "an update doesn't keep frames that an earlier release rendered differently
     printed = update_shot()
     expect grays("out/0001.ppm") == [97, 32]
     expect printed.starts_with("The folder has no usable record, so everything is rendered.")
+  })
+}
+
+// If this fails, frames that were already rendered may differ from fresh ones. Raise the version,
+// and only then put in the new digest.
+test "the pixels only change along with their version" with scenarios {
+  with_shot(() => {
+    noise = List.filled_by(256, i => u8((i * i * 7 + i / 3) % 256))
+    pam = "P7\nWIDTH 8\nHEIGHT 8\nDEPTH 4\nMAXVAL 255\nTUPLTYPE RGB_ALPHA\nENDHDR\n"
+    write_file("shot/paint.pam", concat([pam, noise]))
+    write_file("shot/deep.ppm", concat(["P6 7 6 65535\n", noise[..252]]))
+    write_file("shot/plain.pgm", "P2 3 2 7  0 1 2  4 6 7")
+    write_file("shot/spaced.pam", "P7 WIDTH 2 HEIGHT 1 DEPTH 1 MAXVAL 255 ENDHDR \na ")
+    write_file(
+      "shot/a.comp",
+      """
+        size 8x8
+        frames 1-4
+        paint = source paint.pam
+        deep = source deep.ppm
+        plain = source plain.pgm
+        spaced = source spaced.pam
+        soft = blur paint by 1
+        cut = mask soft by deep
+        back = layer cut over deep
+        chips = layer spaced over plain
+        slid = shift chips by 1,2 moving 1,1
+        held = hold slid frames 2-4 every 2
+        out = layer held over back
+        """,
+    )
+    render_shot()
+    digest = xxh.xxh64(frames_in("out").flat_map(frame => frame))
+    expect (output.pixels_version, digest) == (0, 11173707740699168696)
   })
 }

@@ -18,6 +18,9 @@ Record is Bytes { is_saved = true }
 
 pub type Digest = u64
 
+// Raise this whenever the same script and sources would give different pixels.
+pub const pixels_version: u64 = 0
+
 const record_name = "render.record"
 const checksum_size = 8
 
