@@ -572,6 +572,6 @@ test "the pixels only change along with their version" with scenarios {
     )
     render_shot()
     digest = xxh.xxh64(frames_in("out").flat_map(frame => frame))
-    expect (output.pixels_version, digest) == (0, 11173707740699168696)
+    expect (output.pixels_version, digest) == (1, 17735011179984540007)
   })
 }

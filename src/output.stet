@@ -18,8 +18,9 @@ Record is Bytes { is_saved = true }
 
 pub type Digest = u64
 
-// Raise this whenever the same script and sources would give different pixels.
-pub const pixels_version: u64 = 0
+// Raise this whenever the same script and sources would give different pixels. It seeds the
+// record's checksum, so no release builds on frames that it would have rendered differently.
+pub const pixels_version: u64 = 1
 
 const record_name = "render.record"
 const checksum_size = 8
@@ -96,7 +97,7 @@ pub fn OutputFolder.save_record(self, record: Record) {
   io.save("{@path}/{record_name}", encode_record(record))
 }
 
-// Returns none if the record is missing or damaged.
+// Returns none if the record is missing, damaged or of another `pixels_version`.
 pub fn OutputFolder.read_record(self) -> Record? {
   contents = io.read("{@path}/{record_name}") catch io.Error { reason: :missing, .. } {
     return none
@@ -109,16 +110,18 @@ pub fn OutputFolder.read_record(self) -> Record? {
 // could then hide an edit to that source.
 fn encode_record(record: Record) -> List<u8> {
   var contents = bytes.encode(record)
-  contents.put_le64(xxh.xxh64(contents))
+  contents.put_le64(checksum(contents))
   contents
 }
 
 fn decode_record(contents: [u8]) -> Record? {
   end = contents.size - checksum_size
-  checksum = try contents.le64(end)
-  if checksum != xxh.xxh64(contents[..end]) { return none }
+  saved = try contents.le64(end)
+  if saved != checksum(contents[..end]) { return none }
   bytes.try_decode<Record>(contents[..end])
 }
+
+fn checksum(contents: [u8]) -> u64 { xxh.xxh64(contents, seed: pixels_version) }
 
 fn OutputFolder.frame_path(self, frame: Frame, rect: Rect) -> Path {
   "{@path}/{@frame_name(frame, rect)}"
