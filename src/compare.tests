@@ -34,3 +34,13 @@ test "only files that differ have patches" {
   after: Footage = Map.of_pairs([("same", flat(1, 1)), ("wider", flat(2, 1)), ("new", flat(1, 1))])
   expect find_patches(before, after).keys() == ["wider", "new", "gone"]
 }
+
+fn specked(width: Int, height: Int, specks: Set<(Int, Int)>) -> Image {
+  Image.drawn(Rect.sized(width, height), (x, y) => gray(u8(specks.has((x, y)))))
+}
+
+test "one speck too many doesn't make a patch of the whole picture" {
+  var specks = Set.of(List.filled_by(max_patches, i => (2 * i, 0)))
+  specks.add((99, 99))
+  expect difference(flat(100, 100), specked(100, 100, specks)).area() == max_patches + 2
+}
