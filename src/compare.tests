@@ -1,3 +1,4 @@
+import random
 import ./model { places }
 import ./pixel { Pixel }
 
@@ -43,4 +44,23 @@ test "one speck too many doesn't make a patch of the whole picture" {
   var specks = Set.of(List.filled_by(max_patches, i => (2 * i, 0)))
   specks.add((99, 99))
   expect difference(flat(100, 100), specked(100, 100, specks)).area() == max_patches + 2
+}
+
+type SpeckCount = Int where 0 <= it <= 40
+
+test "touch-ups in the corners never get a patch that spans the picture" (
+  seed: u8,
+  counts: [SpeckCount; 4],
+) {
+  corners = [(0, 0), (120, 0), (0, 120), (120, 120)].map(((x, y)) => Rect.sized(10, 10).moved(x, y))
+  var rng = random.new(seed), specks = Set<(Int, Int)>()
+  for at, corner in corners {
+    for _ in 0..counts[at] {
+      specks.add((corner.left + 2 * rng.below(5), corner.top + 2 * rng.below(5)))
+    }
+  }
+
+  for patch in difference(flat(130, 130), specked(130, 130, specks)).rects {
+    expect corners.any(corner => corner.contains(patch))
+  }
 }
