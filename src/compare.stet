@@ -8,6 +8,7 @@ import ./region { Region }
 
 // Beyond this, nearby patches are joined, so that scattered grain doesn't make a rectangle a speck.
 const max_patches = 32
+const negligible_waste = 8
 
 // A file that's unchanged has no entry.
 pub fn find_patches(before: Footage, after: Footage) -> Patches {
@@ -75,23 +76,52 @@ spec fn agree_at(before: Image, after: Image, x: Int, y: Int) -> Bool {
   every channel: Channel { before.level(channel, x, y) == after.level(channel, x, y) }
 }
 
-// Adds a changed pixel, and joins the boxes that it touches.
+// Adds a changed pixel. If that makes one box too many, the two that are closest become one.
 fn absorb(edit boxes: List<Rect>, dot: Rect) {
   claim every x: Int, y: Int {
     if covers(old boxes, x, y) or dot.has(x, y) { covers(boxes, x, y) }
   }
 
-  var joined = dot
+  add_box(edit boxes, dot)
+  if boxes.size > max_patches {
+    (earlier, later) = closest_pair(boxes)
+    first = boxes.remove(later)
+    second = boxes.remove(earlier)
+    add_box(edit boxes, first.hull(second))
+  }
+}
+
+// Adds a box, and joins it with those that it touches.
+fn add_box(edit boxes: List<Rect>, new: Rect) {
+  claim every x: Int, y: Int {
+    if covers(old boxes, x, y) or new.has(x, y) { covers(boxes, x, y) }
+  }
+
+  var joined = new
   loop {
-    at = box_to_join(boxes, joined) else break
+    at = boxes.find_last_where(box => box.overlaps(joined.grown(1))) else break
     joined = joined.hull(boxes.remove(at))
   }
 
   boxes.push(joined)
 }
 
-fn box_to_join(boxes: [Rect], new: Rect) -> Size? {
-  touching = boxes.find_last_where(box => box.overlaps(new.grown(1)))
-  if touching is not none or boxes.size < max_patches { return touching }
-  boxes.find_min_by(box => box.hull(new).area() - box.area())
+// Returns the positions, in order, of the two boxes whose hull adds the fewest pixels, or of any
+// two that add next to none. It tries the newest first, so dense grain needs only a short search.
+fn closest_pair(boxes: [Rect]) -> (Int, Int) {
+  var closest = (0, 1), least = waste(boxes[0], boxes[1])
+  for later in reverse 1..boxes.size {
+    for earlier in reverse 0..later {
+      added = waste(boxes[earlier], boxes[later])
+      if added <= negligible_waste { return (earlier, later) }
+      if added < least {
+        closest = (earlier, later)
+        least = added
+      }
+    }
+  }
+
+  closest
 }
+
+fn waste(one: Rect, other: Rect) -> i128 { one.hull(other).area() - one.area() - other.area() }
