@@ -64,3 +64,7 @@ test "touch-ups in the corners never get a patch that spans the picture" (
     expect corners.any(corner => corner.contains(patch))
   }
 }
+
+test "a long strip that's turned on its side is compared quickly" {
+  expect not difference(flat(1, 200_000), flat(200_000, 1)).is_empty()
+}
