@@ -68,3 +68,16 @@ test "touch-ups in the corners never get a patch that spans the picture" (
 test "a long strip that's turned on its side is compared quickly" {
   expect not difference(flat(1, 200_000), flat(200_000, 1)).is_empty()
 }
+
+const shapes = [(1, 1), (300, 300), (1, 100_000), (100_000, 1)]
+
+test "any change of shape is found, in a time that goes by the pixels there are" {
+  (one, other) = (each(shapes), each(shapes))
+  (before, after) = (flat(one.0, one.1), flat(other.0, other.1))
+  patches = difference(before, after).rects
+  for changed in before.rect.minus(after.rect) + after.rect.minus(before.rect) {
+    expect region.uncovered(changed, patches).is_empty()
+  }
+
+  expect patches.is_empty() == (one == other)
+}
