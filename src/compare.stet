@@ -50,26 +50,50 @@ spec fn is_covered(before: Footage, after: Footage, patches: Patches, file: Str)
 fn difference(before: Image, after: Image) -> Region {
   claim every x: Int, y: Int { result.has(x, y) or agree_at(before, after, x, y) }
 
-  both = before.rect.hull(after.rect)
   var boxes = List<Rect>()
-  for y in both.top..both.bottom {
-    invariant every i: Int, j: Int {
-      j >= y or covers(boxes, i, j) or agree_at(before, after, i, j)
+  parts = before.rect.minus(after.rect) + [after.rect]
+  for at, part in parts {
+    invariant every x: Int, y: Int {
+      not covers(parts[..at], x, y) or covers(boxes, x, y) or agree_at(before, after, x, y)
     }
 
-    for x in both.left..both.right {
-      invariant every i: Int, j: Int {
-        j > y or (j == y and i >= x) or covers(boxes, i, j) or agree_at(before, after, i, j)
-      }
-
-      if before.at(x, y) != after.at(x, y) { absorb(edit boxes, Rect.sized(1, 1).moved(x, y)) }
-    }
+    absorb_changes(edit boxes, before, after, part)
   }
 
   var region = Region()
   for box in boxes { region.add(box) }
 
   region
+}
+
+fn absorb_changes(edit boxes: List<Rect>, before: Image, after: Image, part: Rect) {
+  claim every x: Int, y: Int {
+    if covers(old boxes, x, y) or (part.has(x, y) and not agree_at(before, after, x, y)) {
+      covers(boxes, x, y)
+    }
+  }
+
+  for y in part.top..part.bottom {
+    invariant every i: Int, j: Int {
+      if covers(old boxes, i, j)
+          or (part.has(i, j) and j < y and not agree_at(before, after, i, j)) {
+        covers(boxes, i, j)
+      }
+    }
+
+    for x in part.left..part.right {
+      invariant every i: Int, j: Int {
+        if covers(old boxes, i, j)
+            or (part.has(i, j)
+              and (j < y or (j == y and i < x))
+              and not agree_at(before, after, i, j)) {
+          covers(boxes, i, j)
+        }
+      }
+
+      if before.at(x, y) != after.at(x, y) { absorb(edit boxes, Rect.sized(1, 1).moved(x, y)) }
+    }
+  }
 }
 
 spec fn agree_at(before: Image, after: Image, x: Int, y: Int) -> Bool {
