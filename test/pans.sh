@@ -22,3 +22,7 @@ END
 }
 
 plan_pans 2000 -1,-1 2,-3 -3,1 30
+
+for middle in -2,-1 2,-3 1,1 -1,2 0,1; do
+  for near in -3,1 -1,-2 1,0 3,2; do plan_pans 1500 -1,-1 "$middle" "$near" 10; done
+done
