@@ -2,6 +2,11 @@
 // rectangles, so the pixels between them are never computed.
 import ./rect { Point, Rect, are_disjoint, covers }
 
+// A new rectangle is cut to fit around those that it overlaps, which keeps listings short. But the
+// many thin strips that pans leave would shred it, so past this many, they make room for it
+// instead.
+const max_holes = 32
+
 pub type Region { pub readonly rects: List<Rect> }
   claim are_disjoint(@rects)
 
@@ -26,6 +31,12 @@ pub fn Region.area(self) -> i128 {
 
 pub fn Region.add(edit self, rect: Rect) {
   claim every x: Int, y: Int { @has(x, y) == ((old self).has(x, y) or rect.has(x, y)) }
+
+  if @rects.count(held => held.overlaps(rect)) > max_holes {
+    @rects = cut_out(@rects, rect)
+    push_joined(edit @rects, rect)
+    return
+  }
 
   pieces = uncovered(rect, @rects)
   for at, piece in pieces {
@@ -123,7 +134,7 @@ fn cut_out(pieces: [Rect], hole: Rect) -> List<Rect> {
       every later in pieces[at..] { not kept.overlaps(later) }
     }
 
-    rest.append(piece.minus(hole))
+    if piece.overlaps(hole) { rest.append(piece.minus(hole)) } else { rest.push(piece) }
   }
 
   rest

@@ -37,3 +37,12 @@ test "a margin joins the rectangle inside it" {
   region.add(rect_at(0, 0, 7, 7))
   expect region.rects == [rect_at(0, 0, 7, 7)]
 }
+
+test "a rectangle that crosses many strips stays whole, and they keep the rest" {
+  var region = Region()
+  for strip in 0..=max_holes { region.add(rect_at(2 * strip, 0, 1, 9)) }
+  band = rect_at(0, 4, 100, 1)
+  region.add(band)
+  expect region.rects.has(band)
+  expect region.area() == 100 + 8 * (max_holes + 1)
+}
