@@ -3,6 +3,10 @@
 ## Open questions about the spec
 - **How is a changed patch given?** The spec doesn't say. `affected` takes a rectangle and only lists what it reaches. `update` takes the edited source files, and finds the patches itself, so that a mistyped rectangle can't leave stale pixels.
 - **What is a "small numeric image"?** Here it's a Netpbm file, whose plain form is just rows of numbers. A shot's sources have to fit in memory together.
+- **Should frames that a shot no longer has be removed?** After `frames 1-12` is cut to `1-8`, frames 9 to 12 stay in the folder with no warning, where a player would still show them. `update` could list or remove them.
+- **Should a thin stroke cost only its own pixels?** A patch is a box, so painting out a wire from corner to corner redoes the whole picture. Cutting such a box into bands would redo far less, and make listings longer.
+- **Should the clear space around a source count as work?** It does here, so a blur by 5000 of one pixel takes 770 MB, and a fast pan over a still keeps its whole path in memory. Cropping each step to where it has pixels would avoid that, but a plan would then have to read the sources.
+- **Can someone hostile write to the output folder?** It's assumed not. They could forge render.record's checksum, and so hide an edit from `update`. Stopping that needs a key that's kept elsewhere.
 
 ## Rules that must always hold
 1. A region that I ask for matches the same region of a full render, pixel for pixel.
@@ -21,7 +25,7 @@
 - `--frames` and `--region` have to lie within the shot, and so do a hold's frames. `--patch` can lie anywhere.
 - `affected` applies a patch to every name of the same file, so it includes a drawing that's a link to the patched one.
 - Only the source files that a request needs have to exist, and they're all read before any frame is saved.
-- A source can't be a link that leaves the script's folder, and the output folder can't hold a source at any depth.
+- A source can't be a link that leaves the script's folder, and the output folder can't hold a source at any depth. That check, like `affected`, doesn't follow a link whose target doesn't exist yet.
 - An output folder is refused if one of the shot's frames there is a symbolic link. Hard links are fine, and so are links under other names.
 - A saved region has its rectangle in its name, as in 0004.2x1+2+1.ppm. `update` leaves those alone, and no command removes a file.
 - Only a render of the whole shot, or an update, writes render.record.

@@ -68,7 +68,7 @@ These are proved for any script and any images:
 - Each image that `render` saves or prints is the chosen rectangle of its frame's full render, pixel for pixel, whatever is in the files that it didn't need.
 - Every output pixel that a change alters lies in its frame's affected region, whether the patches were given or found by comparing the sources.
 - Every frame of a hold is the very picture that's held. The steps after a held frame or a still are shared among frames too, as long as they don't move. No command computes a pixel of any picture twice.
-- A pixel is planned if, and only if, it's requested, or is stale in an update, or a planned pixel is made from it. Only planned rectangles are computed, and only the files that they need are loaded.
+- A pixel is planned if, and only if, it's requested, or is stale in an update, or a planned pixel is made from it. Only planned rectangles are computed. `render` loads only the files that they need, while `update` loads all that a full render needs, to compare them.
 - An update saves every frame that has a stale pixel before it saves its record. It builds on a frame only if the record is of the same script and has that frame's digest. Each frame that it saves or leaves is then a full render of the new sources, **provided that** a file with the recorded digest reads back as a render of the recorded sources.
 - A record is given the sources that were rendered, and the digest of each whole frame.
 - A dry run saves no file, and no command removes one. An output folder is only accepted once the system has said that each source lies outside it.
@@ -76,14 +76,17 @@ These are proved for any script and any images:
 These are checked as it runs:
 - That a render has the pixels that it's about to read, and hasn't dropped them early, on every read.
 - That the record matches its checksum, and each frame its digest. Both are 64-bit hashes, which catch damage and not forgery.
+- That no frame in the output folder is a symbolic link, when a run's turn starts.
 - That all writes stay inside the `--out` folder.
 
 The rest is only tested:
 - Reading scripts, options and images, naming the file that a source has at a frame, and finding the sources that are links to a patched file.
 - Writing frames, tables and the record, and so the proviso above. A record with any one bit flipped is refused.
+- That a release which changes the pixels refuses older records. Its author has to raise `pixels_version`, and a test of one sample shot fails until they do.
+- That the patches which `update` finds are small. The proof only says that they miss no change.
 - That each command passes these parts the right values, where the list above doesn't say so, and that `render` leaves out no frame.
-- That an update leaves what a fresh render would, even after a kill, a power cut or a failing disk, or beside another run.
+- That an update leaves what a fresh render would, even after a kill, a power cut or a failing disk, or beside another run, and that a slower run can't undo it.
 
 All four commands are run on random shots and compared with a slow model, which decides for itself which frames share a picture. The printed tables are read back, and have to hold every altered pixel and just the work that's needed. The edits include paint, alpha alone and a new size.
 
-A nine-step shot of 48 frames at 1920x1080 renders in about 3 seconds and 120 MB.
+A nine-step shot of 48 frames at 1920x1080 renders in about 3 seconds and 120 MB. Planning takes about a second for 2,000 frames of crossing pans, and grows with the square of the length when a pan is diagonal.
