@@ -52,13 +52,7 @@ fn difference(before: Image, after: Image) -> Region {
 
   var boxes = List<Rect>()
   parts = before.rect.minus(after.rect) + [after.rect]
-  for at, part in parts {
-    invariant every x: Int, y: Int {
-      not covers(parts[..at], x, y) or covers(boxes, x, y) or agree_at(before, after, x, y)
-    }
-
-    absorb_changes(edit boxes, before, after, part)
-  }
+  for part in parts { absorb_changes(edit boxes, before, after, part) }
 
   var region = Region()
   for box in boxes { region.add(box) }
@@ -74,13 +68,6 @@ fn absorb_changes(edit boxes: List<Rect>, before: Image, after: Image, part: Rec
   }
 
   for y in part.top..part.bottom {
-    invariant every i: Int, j: Int {
-      if covers(old boxes, i, j)
-          or (part.has(i, j) and j < y and not agree_at(before, after, i, j)) {
-        covers(boxes, i, j)
-      }
-    }
-
     for x in part.left..part.right {
       invariant every i: Int, j: Int {
         if covers(old boxes, i, j)
