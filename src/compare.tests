@@ -1,3 +1,4 @@
+import math { tau }
 import random
 import ./model { places }
 import ./pixel { Pixel }
@@ -80,4 +81,70 @@ test "any change of shape is found, in a time that goes by the pixels there are"
   }
 
   expect patches.is_empty() == (one == other)
+}
+
+const plate = Rect.sized(480, 270)
+
+// A thin stroke, which may run off the plate.
+type Stroke = line(from: (Int, Int), to: (Int, Int)) | ring(center: (Int, Int), radius: Int)
+
+fn any_place(edit rng: random.Rng) -> (Int, Int) {
+  (rng.below(plate.width()), rng.below(plate.height()))
+}
+
+fn any_stroke(edit rng: random.Rng) -> Stroke {
+  if rng.below(3) == 0 { return :ring(any_place(edit rng), rng.below(130)) }
+  :line(any_place(edit rng), any_place(edit rng))
+}
+
+// Returns the pixels that a pen two pixels wide touches.
+fn Stroke.pixels(self) -> List<(Int, Int)> {
+  steps = 1000
+  path = List.filled_by(steps, step => match self {
+    :line((x, y), (end_x, end_y)) =>
+      (x + (end_x - x) * step / steps, y + (end_y - y) * step / steps)
+    :ring((x, y), radius) => {
+      angle = tau * F64(step) / F64(steps)
+      (
+        x + (F64(radius) * angle.cos()).to_int_clamped(-radius, radius),
+        y + (F64(radius) * angle.sin()).to_int_clamped(-radius, radius),
+      )
+    }
+  })
+
+  path.flat_map(((x, y)) => places(Rect.sized(2, 2).moved(x, y)))
+}
+
+// Returns the patches for a change to these pixels, which have to cover them in at most 64.
+fn patches_for(pixels: [(Int, Int)]) -> Region {
+  dots = pixels.filter_map(((x, y)) => Rect.sized(1, 1).moved(x, y).intersection(plate))
+  before = flat(plate.width(), plate.height())
+  var after = copy before
+  for dot in dots { after.paste(Image.drawn(dot, (_, _) => gray(1))) }
+  patches = difference(before, after)
+  expect patches.rects.size <= 64
+  expect dots.all(dot => patches.rects.any(rect => rect.contains(dot)))
+  patches
+}
+
+test "patches follow any one or two thin strokes, even among specks" (seed: u16) {
+  var rng = random.new(seed), pixels = List<(Int, Int)>()
+  for _ in 0..=rng.below(2) { pixels.append(any_stroke(edit rng).pixels()) }
+  for _ in 0..rng.below(10) { pixels.push(any_place(edit rng)) }
+  expect patches_for(pixels).area() * 100 < plate.area() * 15
+}
+
+test "a lone solid rectangle is its own patch" (seed: u16) {
+  var rng = random.new(seed)
+  corners =
+    List.filled_by(2, _ => any_place(edit rng)).map(((x, y)) => Rect.sized(1, 1).moved(x, y))
+  solid = corners[0].hull(corners[1])
+  expect patches_for(places(solid)).rects == [solid]
+}
+
+test "dense grain isn't cut into many patches" {
+  var rng = random.new(1)
+  percent = each(100, 90, 50, 10, 2)
+  grain = places(plate).filter(_ => rng.below(100) < percent)
+  expect patches_for(grain).rects == [plate]
 }
