@@ -4,7 +4,6 @@
 - **How is a changed patch given?** The spec doesn't say. `affected` takes a rectangle and only lists what it reaches. `update` takes the edited source files, and finds the patches itself, so that a mistyped rectangle can't leave stale pixels.
 - **What is a "small numeric image"?** Here it's a Netpbm file, whose plain form is just rows of numbers. A shot's sources have to fit in memory together.
 - **Should frames that a shot no longer has be removed?** After `frames 1-12` is cut to `1-8`, frames 9 to 12 stay in the folder with no warning, where a player would still show them. `update` could list or remove them.
-- **Should a thin stroke cost only its own pixels?** A patch is a box, so painting out a wire from corner to corner redoes the whole picture. Cutting such a box into bands would redo far less, and make listings longer.
 - **Should the clear space around a source count as work?** It does here, so a blur by 5000 of one pixel takes 770 MB, and a fast pan over a still keeps its whole path in memory. Cropping each step to where it has pixels would avoid that, but a plan would then have to read the sources.
 - **Can someone hostile write to the output folder?** It's assumed not. They could forge render.record's checksum, and so hide an edit from `update`. Stopping that needs a key that's kept elsewhere.
 
@@ -32,4 +31,5 @@
 - render.record ends with a checksum. One that fails it isn't usable, and nor is one from a release that renders any pixel differently. That guards against damage and hand edits, and not against someone who forges the checksum too.
 - `update` renders everything if there's no usable record, or if the script has changed in more than comments and spacing. It renders a frame whole if that's missing or was altered, so retouching an output frame doesn't last.
 - A patch that `update` finds is the box around changed pixels that touch. Past 32 in one file, the two are joined that add the fewest pixels, or any two that add at most 8.
+- Boxes are then halved and trimmed to follow a thin stroke, up to 64 patches a file. A box is left whole unless cutting it finely would save a quarter of it and over 8 pixels, and all are left whole unless the cuts save an eighth of their total. So a lone solid rectangle is one patch, and so is dense grain.
 - Runs that share an output folder wait their turn, and render the script and sources as they are when it comes. So a run that's refused for a bad option or source may leave a new, empty folder.

@@ -39,7 +39,7 @@ The last one prints this, shortened here. With `--dry-run`, it prints the same a
 
 A rectangle `WxH+X+Y` has its top left pixel at (X, Y), counted from 0 at the top left. A picture that several frames share is listed once, under the first frame of the shot that has it, and a hold has no row, since it computes nothing. Pixel counts add up every step.
 
-`update` compares the sources with the copies that a whole render leaves in the output folder, in render.record. The exit code is 1 for a problem with a file, and 2 for a wrong option.
+`update` compares the sources with the copies that a whole render leaves in the output folder, in render.record. It finds up to 64 patches in a file, which follow a thin stroke, so painting out a wire from corner to corner of an HD plate takes about 3% of a full render. The exit code is 1 for a problem with a file, and 2 for a wrong option.
 
 ## Scripts
 A script has a `size` line, a `frames` line, and then a step on each line. A step can use any above it, and the last is the output. `//` starts a comment. See [demo/shot.comp](demo/shot.comp).
@@ -83,7 +83,7 @@ The rest is only tested:
 - Reading scripts, options and images, naming the file that a source has at a frame, and finding the sources that are links to a patched file.
 - Writing frames, tables and the record, and so the proviso above. A record with any one bit flipped is refused.
 - That a release which changes the pixels refuses older records. Its author has to raise `pixels_version`, and a test of one sample shot fails until they do.
-- That the patches which `update` finds are small. The proof only says that they miss no change.
+- That the patches which `update` finds are small, and number at most 64. The proof only says that they miss no change.
 - That each command passes these parts the right values, where the list above doesn't say so, and that `render` leaves out no frame.
 - That an update leaves what a fresh render would, even after a kill, a power cut or a failing disk, or beside another run, and that a slower run can't undo it.
 

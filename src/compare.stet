@@ -1,4 +1,5 @@
-// Finds the patches in which two versions of the sources differ.
+// Finds the patches in which two versions of the sources differ. It puts a box around each group of
+// changed pixels, and then cuts up the boxes that are largely unchanged, such as a long wire's.
 import ./affected { Patches, differ_only_in, is_patched }
 import ./image { Image }
 import ./meaning { Footage, source_level }
@@ -6,8 +7,10 @@ import ./pixel { Channel }
 import ./rect { Rect, covers }
 import ./region { Region }
 
-// Beyond this, nearby patches are joined, so that scattered grain doesn't make a rectangle a speck.
-const max_patches = 32
+// Beyond this, nearby boxes are joined, so that scattered grain doesn't make a rectangle a speck.
+// It leaves half of a file's patches for cutting.
+const max_boxes = 32
+const max_patches = 64
 const negligible_waste = 8
 
 // A file that's unchanged has no entry.
@@ -51,13 +54,17 @@ fn difference(before: Image, after: Image) -> Region {
   claim every x: Int, y: Int { result.has(x, y) or agree_at(before, after, x, y) }
 
   var boxes = List<Rect>()
-  parts = before.rect.minus(after.rect) + [after.rect]
-  for part in parts { absorb_changes(edit boxes, before, after, part) }
+  for part in painted_parts(before, after) { absorb_changes(edit boxes, before, after, part) }
 
   var region = Region()
-  for box in boxes { region.add(box) }
+  for patch in cut_up(boxes, before, after) { region.add(patch) }
 
   region
+}
+
+// Everywhere else, both versions are clear.
+fn painted_parts(before: Image, after: Image) -> List<Rect> {
+  before.rect.minus(after.rect) + [after.rect]
 }
 
 fn absorb_changes(edit boxes: List<Rect>, before: Image, after: Image, part: Rect) {
@@ -94,7 +101,7 @@ fn absorb(edit boxes: List<Rect>, dot: Rect) {
   }
 
   add_box(edit boxes, dot)
-  if boxes.size > max_patches {
+  if boxes.size > max_boxes {
     (earlier, later) = closest_pair(boxes)
     first = boxes.remove(later)
     second = boxes.remove(earlier)
@@ -136,3 +143,135 @@ fn closest_pair(boxes: [Rect]) -> (Int, Int) {
 }
 
 fn waste(one: Rect, other: Rect) -> i128 { one.hull(other).area() - one.area() - other.area() }
+
+// A box, and about how many of its pixels could be saved by cutting it up.
+data Piece { rect: Rect, saving: i128 }
+
+// Keeps halving the piece that has the most to save, for as long as there are patches to spare.
+fn cut_up(boxes: [Rect], before: Image, after: Image) -> List<Rect> {
+  claim every x: Int, y: Int {
+    if covers(boxes, x, y) and not agree_at(before, after, x, y) { covers(result, x, y) }
+  }
+
+  var pieces = boxes.map(box => assess(box, before, after))
+  while pieces.size < max_patches {
+    at = pieces.find_max_by(piece => piece.saving) else break
+    if pieces[at].saving == 0 { break }
+    halves = best_halves(pieces.remove(at).rect, before, after)
+    pieces.append(halves.map(half => assess(half, before, after)))
+  }
+
+  // In light grain, the patches run out long before they've saved enough to pay for themselves.
+  rects = pieces.map(piece => piece.rect)
+  if 8 * total_area(rects) <= 7 * total_area(boxes) { rects } else { boxes }
+}
+
+// One cut saves nothing of a ring or a cross, so this looks ahead, to a grid of 8 by 8. Each patch
+// takes some time of its own, so a saving of under a quarter, as in dense grain, counts as none.
+fn assess(rect: Rect, before: Image, after: Image) -> Piece {
+  claim result.rect == rect
+
+  (width, height) = (rect.width().ceil_div(8), rect.height().ceil_div(8))
+  var saving = rect.area()
+  for top in rect.top..rect.bottom by height {
+    for left in rect.left..rect.right by width {
+      cell = Rect {
+        left,
+        top,
+        right: min(left + width, rect.right),
+        bottom: min(top + height, rect.bottom),
+      }
+
+      if trimmed(cell, before, after) is some(box) { saving -= box.area() }
+    }
+  }
+
+  is_worthwhile = saving > negligible_waste and 4 * saving >= rect.area()
+  Piece { rect, saving: if is_worthwhile { saving } else { 0 } }
+}
+
+// Cuts a box in two, whichever way leaves the fewest pixels, or else through its longer side.
+fn best_halves(box: Rect, before: Image, after: Image) -> List<Rect> {
+  claim every x: Int, y: Int {
+    if box.has(x, y) and not agree_at(before, after, x, y) { covers(result, x, y) }
+  }
+
+  left = Rect { ..box, right: box.left + box.width().ceil_div(2) }
+  top = Rect { ..box, bottom: box.top + box.height().ceil_div(2) }
+  (usual, other) = if box.width() >= box.height() { (left, top) } else { (top, left) }
+  (one, two) = (cut(box, usual, before, after), cut(box, other, before, after))
+  if total_area(two) < total_area(one) { two } else { one }
+}
+
+fn cut(box: Rect, half: Rect, before: Image, after: Image) -> List<Rect> {
+  claim every x: Int, y: Int {
+    if box.has(x, y) and not agree_at(before, after, x, y) { covers(result, x, y) }
+  }
+
+  (box.minus(half) + [half]).filter_map(part => trimmed(part, before, after))
+}
+
+fn total_area(rects: [Rect]) -> i128 {
+  var total: i128 = 0
+  for rect in rects { total += rect.area() }
+  total
+}
+
+// Returns the box around the changed pixels in a rectangle, if it has any.
+fn trimmed(rect: Rect, before: Image, after: Image) -> Rect? {
+  claim every x: Int, y: Int {
+    if rect.has(x, y) and not agree_at(before, after, x, y) {
+      result is some(box) and box.has(x, y)
+    }
+  }
+
+  var box: Rect? = none
+  parts = painted_parts(before, after)
+  for at, part in parts {
+    invariant every x: Int, y: Int {
+      if rect.has(x, y) and covers(parts[..at], x, y) and not agree_at(before, after, x, y) {
+        box is some(found) and found.has(x, y)
+      }
+    }
+
+    inside = part.intersection(rect) else continue
+    changed = without_margins(inside, before, after) else continue
+    box = changed.hull(box else changed)
+  }
+
+  box
+}
+
+// This works inward from each side, so it reads next to nothing of a rectangle that's all changed.
+fn without_margins(rect: Rect, before: Image, after: Image) -> Rect? {
+  claim every x: Int, y: Int {
+    if rect.has(x, y) and not agree_at(before, after, x, y) {
+      result is some(box) and box.has(x, y)
+    }
+  }
+
+  var box = rect
+  while is_unchanged(Rect { ..box, bottom: box.top + 1 }, before, after) {
+    if box.height() == 1 { return none }
+    box.top += 1
+  }
+
+  while is_unchanged(Rect { ..box, top: box.bottom - 1 }, before, after) { box.bottom -= 1 }
+  while is_unchanged(Rect { ..box, right: box.left + 1 }, before, after) { box.left += 1 }
+  while is_unchanged(Rect { ..box, left: box.right - 1 }, before, after) { box.right -= 1 }
+  box
+}
+
+fn is_unchanged(rect: Rect, before: Image, after: Image) -> Bool {
+  claim every x: Int, y: Int {
+    if result and rect.has(x, y) { agree_at(before, after, x, y) }
+  }
+
+  for y in rect.top..rect.bottom {
+    for x in rect.left..rect.right {
+      if before.at(x, y) != after.at(x, y) { return false }
+    }
+  }
+
+  true
+}

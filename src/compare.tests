@@ -42,9 +42,9 @@ fn specked(width: Int, height: Int, specks: Set<(Int, Int)>) -> Image {
 }
 
 test "one speck too many doesn't make a patch of the whole picture" {
-  var specks = Set.of(List.filled_by(max_patches, i => (2 * i, 0)))
+  var specks = Set.of(List.filled_by(max_boxes, i => (2 * i, 0)))
   specks.add((99, 99))
-  expect difference(flat(100, 100), specked(100, 100, specks)).area() == max_patches + 2
+  expect difference(flat(100, 100), specked(100, 100, specks)).area() == max_boxes + 2
 }
 
 type SpeckCount = Int where 0 <= it <= 40
@@ -147,4 +147,21 @@ test "dense grain isn't cut into many patches" {
   percent = each(100, 90, 50, 10, 2)
   grain = places(plate).filter(_ => rng.below(100) < percent)
   expect patches_for(grain).rects == [plate]
+}
+
+test "a wire across a picture is followed by boxes that step along it" {
+  wire = Image.drawn(Rect.sized(640, 640), (x, y) => gray(u8(x == y)))
+  expect difference(flat(640, 640), wire).rects.sorted_by(rect => rect.top)
+    == List.filled_by(64, step => Rect.sized(10, 10).moved(10 * step, 10 * step))
+}
+
+test "each of 64 scattered specks gets a patch of its own" {
+  specks = places(Rect.sized(8, 8)).map(((x, y)) => (50 * x + y, 30 * y + x))
+  expect patches_for(specks).area() == 64
+}
+
+test "cuts that would save little beside a large patch aren't made" {
+  solid = Rect.sized(400, 200)
+  wire = List.filled_by(40, step => (420 + step, 220 + step))
+  expect patches_for(places(solid) + wire).rects == [solid, Rect.sized(40, 40).moved(420, 220)]
 }
