@@ -32,13 +32,14 @@ pub fn Region.area(self) -> i128 {
 pub fn Region.add(edit self, rect: Rect) {
   claim every x: Int, y: Int { @has(x, y) == ((old self).has(x, y) or rect.has(x, y)) }
 
-  if @rects.count(held => held.overlaps(rect)) > max_holes {
+  holes = @rects.filter(held => held.overlaps(rect))
+  if holes.size > max_holes {
     @rects = cut_out(@rects, rect)
     push_joined(edit @rects, rect)
     return
   }
 
-  pieces = uncovered(rect, @rects)
+  pieces = uncovered(rect, holes)
   for at, piece in pieces {
     invariant every x: Int, y: Int {
       covers(@rects, x, y) == ((old self).has(x, y) or covers(pieces[..at], x, y))

@@ -130,19 +130,20 @@ fn gather(edit tiles: Tiles, rect: Rect) -> Image {
     }
   }
 
-  rects = tiles.images.map(tile => tile.rect)
-  if not uncovered(rect, rects).is_empty() { panic("the plan covers every request") }
-  var image = Image.blank(rect)
+  var image = Image.blank(rect), pasted = List<Rect>()
   for at, tile in tiles.images {
     invariant every x: Int, y: Int {
-      if rect.has(x, y) and covers(rects[..at], x, y) {
+      if rect.has(x, y) and covers(pasted, x, y) {
         any done in tiles.images[..at] { supplies(done, image, x, y) }
       }
     }
 
+    if not tile.rect.overlaps(rect) { continue }
     image.paste(tile)
+    pasted.push(tile.rect)
   }
 
+  if not uncovered(rect, pasted).is_empty() { panic("the plan covers every request") }
   tiles.reads_left -= 1
   if tiles.reads_left == 0 { tiles.images = [] }
   image
