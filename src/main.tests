@@ -575,3 +575,43 @@ test "the pixels only change along with their version" with scenarios {
     expect (output.pixels_version, digest) == (1, 17735011179984540007)
   })
 }
+
+const leftovers_warning = "pixels: the output folder has frames that aren't in the shot: "
+
+fn write_still_shot(frames: Str) {
+  write_file("s.comp", "size 2x1\nframes {frames}\na = source a.pgm\n")
+  write_file("a.pgm", "P2 2 1 255 10 20\n")
+}
+
+test "frames that a shortened shot leaves behind are kept, with a warning" with scenarios {
+  with_shot(() => {
+    write_still_shot("1-6")
+    expect run_command("render s.comp --out out").exit_code == 0
+    write_still_shot("2-4")
+    expect run_command("render s.comp --out out") == CommandResult {
+      stderr: "Computed 2 of the 2 pixels that a full render computes (100.0%).\n"
+        + "{leftovers_warning}1 5-6\n",
+    }
+
+    for name in ["0007", "12000", "9", "00009", "0008.1x1+0+0"] {
+      write_file("out/{name}.ppm", "P3 1 1 255 1 1 1\n")
+    }
+
+    expect run_command("update s.comp --out out{each("", " --dry-run")}") == CommandResult {
+      stdout: "No source has changed.\n\nNo output is affected.\n\n"
+        + "This takes 0 of the 2 pixels that a full render computes (0.0%).\n",
+      stderr: "{leftovers_warning}1 5-7 12000\n",
+    }
+
+    expect grays("out/0006.ppm") == [10, 20]
+  })
+}
+
+test "the warning goes by the script's frames, and needs no record" with scenarios {
+  with_shot(() => {
+    for name in ["0000", "0002", "0010"] { write_file("out/{name}.ppm", "P3 1 1 255 1 1 1\n") }
+    result = run_command("render shot/a.comp --frames 3 --out out")
+    expect result.exit_code == 0 and result.stdout == ""
+    expect result.stderr.ends_with("\n{leftovers_warning}0 10\n")
+  })
+}
