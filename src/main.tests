@@ -615,3 +615,60 @@ test "the warning goes by the script's frames, and needs no record" with scenari
     expect result.stderr.ends_with("\n{leftovers_warning}0 10\n")
   })
 }
+
+// These lie on both sides of each point where a frame's name gets longer.
+const frame_numbers = [0, 1, 2, 3, 4, 5, 6, 9_998, 9_999, 10_000, 10_001, 99_999, 100_000, 999_999]
+
+const other_names = [
+  "9.ppm", "00009.ppm", "010000.ppm", "1000000.ppm", "+009.ppm", "-009.ppm", "0009.PPM", "0009.pgm",
+  "0009", ".ppm", "0009.ppm.bak", "0009.ppm.ppm", "0009.1x1+0+0.ppm", "a0009.ppm",
+]
+
+// Reads the warning back as a user would. Its runs have to rise, with a gap between each two.
+fn warned_frames(stderr: Str) -> List<Int> {
+  lines = stderr.lines().filter(line => not line.starts_with("Computed "))
+  var frames = List<Int>()
+  if lines.is_empty() { return frames }
+  expect lines.size == 1 and lines[0].starts_with(leftovers_warning)
+  for range in lines[0].trim_prefix(leftovers_warning).split(' ') {
+    ends = range.split('-').map(end => end.to_int() else panic("{end} isn't a frame"))
+    expect ends.size == 1 or (ends.size == 2 and ends[0] < ends[1])
+    expect frames.all(earlier => earlier + 1 < ends[0])
+    for frame in ends[0]..=ends[ends.size - 1] { frames.push(frame) }
+  }
+
+  frames
+}
+
+table Saving | arguments: Str {
+  render     | "render"
+  one_frame  | "render --frames 3"
+  region     | "render --region 1x1+0+0"
+  update     | "update"
+  dry_run    | "update --dry-run"
+}
+
+test "each run names just the frames in its folder that aren't in the shot, and keeps them" (
+  is_there: [Bool; 14],
+  saving: Saving,
+  has_record: Bool,
+) with scenarios {
+  with_shot(() => {
+    write_still_shot("2-4")
+    if has_record { expect run_command("render s.comp --out out").exit_code == 0 }
+    var names = List<Text>(), outside = List<Int>()
+    for at, frame in frame_numbers {
+      if not is_there[at] { continue }
+      names.push(other_names[at])
+      if 2 <= frame <= 4 { continue }
+      names.push("{"{frame}".pad_start(4, '0')}.ppm")
+      outside.push(frame)
+    }
+
+    for name in names { write_file("out/{name}", "?") }
+    result = run_command("{saving.arguments} s.comp --out out")
+    expect result.exit_code == 0 and not result.stdout.contains("aren't in the shot")
+    expect warned_frames(result.stderr) == outside
+    for name in names { expect read_file_bytes("out/{name}") == ['?'] }
+  })
+}
