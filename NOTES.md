@@ -3,7 +3,6 @@
 ## Open questions about the spec
 - **How is a changed patch given?** The spec doesn't say. `affected` takes a rectangle and only lists what it reaches. `update` takes the edited source files, and finds the patches itself, so that a mistyped rectangle can't leave stale pixels.
 - **What is a "small numeric image"?** Here it's a Netpbm file, whose plain form is just rows of numbers. A shot's sources have to fit in memory together.
-- **Should frames that a shot no longer has be removed?** After `frames 1-12` is cut to `1-8`, frames 9 to 12 stay in the folder with no warning, where a player would still show them. `update` could list or remove them.
 - **Should the clear space around a source count as work?** It does here, so a blur by 5000 of one pixel takes 770 MB, and a fast pan over a still keeps its whole path in memory. Cropping each step to where it has pixels would avoid that, but a plan would then have to read the sources.
 - **Can someone hostile write to the output folder?** It's assumed not. They could forge render.record's checksum, and so hide an edit from `update`. Stopping that needs a key that's kept elsewhere.
 
@@ -27,6 +26,7 @@
 - A source can't be a link that leaves the script's folder, and the output folder can't hold a source at any depth. That check, like `affected`, doesn't follow a link whose target doesn't exist yet.
 - An output folder is refused if one of the shot's frames there is a symbolic link. Hard links are fine, and so are links under other names.
 - A saved region has its rectangle in its name, as in 0004.2x1+2+1.ppm. `update` leaves those alone, and no command removes a file.
+- The warning about frames that aren't in the shot goes by name alone, so it counts a link or a folder named 0009.ppm, but not 9.ppm, 00009.ppm, 1000000.ppm or a saved region. It goes by the script's `frames` line, whatever `--frames` says, and a run that fails doesn't give it.
 - Only a render of the whole shot, or an update, writes render.record.
 - render.record ends with a checksum. One that fails it isn't usable, and nor is one from a release that renders any pixel differently. That guards against damage and hand edits, and not against someone who forges the checksum too.
 - `update` renders everything if there's no usable record, or if the script has changed in more than comments and spacing. It renders a frame whole if that's missing or was altered, so retouching an output frame doesn't last.

@@ -41,6 +41,10 @@ A rectangle `WxH+X+Y` has its top left pixel at (X, Y), counted from 0 at the to
 
 `update` compares the sources with the copies that a whole render leaves in the output folder, in render.record. It finds up to 64 patches in a file, which follow a thin stroke, so painting out a wire from corner to corner of an HD plate takes about 3% of a full render. The exit code is 1 for a problem with a file, and 2 for a wrong option.
 
+No file is ever removed, so a shot that's been shortened leaves frames behind. `render --out` and `update`, even in a dry run, then end with a warning on standard error, and still exit with 0:
+
+    pixels: the output folder has frames that aren't in the shot: 1 5-6
+
 ## Scripts
 A script has a `size` line, a `frames` line, and then a step on each line. A step can use any above it, and the last is the output. `//` starts a comment. See [demo/shot.comp](demo/shot.comp).
 
@@ -82,6 +86,7 @@ These are checked as it runs:
 The rest is only tested:
 - Reading scripts, options and images, naming the file that a source has at a frame, and finding the sources that are links to a patched file.
 - Writing frames, tables and the record, and so the proviso above. A record with any one bit flipped is refused.
+- Finding and listing the frames in the output folder that aren't in the shot.
 - That a release which changes the pixels refuses older records. Its author has to raise `pixels_version`, and a test of one sample shot fails until they do.
 - That the patches which `update` finds are small, and number at most 64. The proof only says that they miss no change.
 - That each command passes these parts the right values, where the list above doesn't say so, and that `render` leaves out no frame.

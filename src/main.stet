@@ -5,7 +5,7 @@ import system
 import ./full_render { shows }
 import ./image { Image }
 import ./meaning { Footage, includes }
-import ./notation { Frame, Frames, frames_text, rect_text }
+import ./notation { Frame, Frames, frames_text, rect_text, runs_text }
 import ./netpbm
 import ./output { Digest, OutputFolder, Record }
 import ./plan { Need }
@@ -142,7 +142,7 @@ fn render_frames(shot: Shot, options: RenderOptions) {
   needs = shot.plan(frames, rect)
   sources = shot.read_sources(needs)
   footage = decode_sources(sources)
-  var renderer = Renderer(shot.graph, footage, needs)
+  var renderer = Renderer(shot.graph, footage, needs), leftovers = List<Frame>()
   if options.out is some(out) {
     folder = OutputFolder.open(out.path(), shot)
     var digests = List<Digest>()
@@ -160,6 +160,8 @@ fn render_frames(shot: Shot, options: RenderOptions) {
     if frames == shot.script.frames and rect == shot.script.canvas {
       folder.save_record(Record { script: shot.text, sources, digests })
     }
+
+    leftovers = folder.leftovers(shot.script.frames)
   } else {
     for frame in frames.list() {
       image = renderer.render(shot.request(frame, rect))
@@ -168,6 +170,7 @@ fn render_frames(shot: Shot, options: RenderOptions) {
   }
 
   io.print_error("Computed {report.summary(needs, shot.full_plan())}.")
+  warn_of_leftovers(leftovers)
 }
 
 // Whether the image is the chosen rectangle of a full render, whatever is in the files that weren't
@@ -194,6 +197,14 @@ fn update_frames(script: cli.File, options: UpdateOptions) {
   if not options.dry_run { update.apply(folder, needs) }
   io.write_stdout(listing)
   print_work(shot, needs)
+  warn_of_leftovers(folder.leftovers(shot.script.frames))
+}
+
+fn warn_of_leftovers(frames: [Frame]) {
+  if frames.is_empty() { return }
+  io.print_error(
+    "pixels: the output folder has frames that aren't in the shot: {runs_text(frames)}"
+  )
 }
 
 fn print_affected(shot: Shot, source: Str, options: AffectedOptions) {

@@ -61,6 +61,20 @@ pub fn frames_text(frames: Frames) -> Text {
   if frames.first == frames.last { "{frames.first}" } else { "{frames.first}-{frames.last}" }
 }
 
+// Writes rising frames as in "1 5-7 12".
+pub fn runs_text(frames: [Frame]) -> Text {
+  var runs = List<Frames>()
+  for frame in frames {
+    if edit runs.last() is some(run) and run.last + 1 == frame {
+      run.last = frame
+    } else {
+      runs.push(Frames { first: frame, last: frame })
+    }
+  }
+
+  runs.map(run => frames_text(run)).join(" ")
+}
+
 pub fn rect_text(rect: Rect) -> Text {
   "{rect.width()}x{rect.height()}{with_sign(rect.left)}{with_sign(rect.top)}"
 }

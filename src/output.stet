@@ -6,7 +6,7 @@ import xxh
 import ./graph { Node }
 import ./image { Image }
 import ./netpbm
-import ./notation { Frame, rect_text }
+import ./notation { Frame, Frames, rect_text }
 import ./rect { Rect }
 import ./shot { BadInput, Shot, SourceFiles }
 
@@ -93,6 +93,12 @@ pub fn OutputFolder.read_intact(self, frame: Frame, digest: Digest) -> List<u8>?
   if xxh.xxh64(contents) == digest { contents } else { none }
 }
 
+// Returns the whole frames that are in the folder but not in the shot, in rising order.
+pub fn OutputFolder.leftovers(self, shot: Frames) -> List<Frame> {
+  names = io.list_names(@path) catch io.Error { reason: :missing, .. } { return [] }
+  names.filter_map(name => @frame_named(name)).filter(frame => not shot.has(frame)).sorted()
+}
+
 pub fn OutputFolder.save_record(self, record: Record) {
   io.save("{@path}/{record_name}", encode_record(record))
 }
@@ -131,4 +137,10 @@ fn OutputFolder.frame_path(self, frame: Frame, rect: Rect) -> Path {
 fn OutputFolder.frame_name(self, frame: Frame, rect: Rect) -> Text {
   part = if rect == @canvas { "" } else { ".{rect_text(rect)}" }
   "{frame.zero_pad(4)}{part}.ppm"
+}
+
+// Returns the frame that has just this name when it's saved whole.
+fn OutputFolder.frame_named(self, name: Str) -> Frame? {
+  frame = try notation.read_number(name.cut('.').0)
+  if name == @frame_name(frame, @canvas) { frame } else { none }
 }
