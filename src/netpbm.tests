@@ -82,3 +82,31 @@ test "a PAM is read as its header says, however that's laid out, or else refused
   shown = colors.map(color => model.nearest(color * alpha, 255))
   expect read_levels(file) == [[shown[0], shown[1], shown[2], alpha]]
 }
+
+test "a binary PGM or PPM gives the samples that were written, or else is refused" (
+  picks: [u8; 6],
+) {
+  (format, depth) = each(("P5", 1), ("P6", 3))
+  (max_sample, sample_size) = each((255, 1), (65_535, 2))
+  header_end = each("\n", " ", "\r", "\r\n", "# note\n", "# note\r", "# note\r\n")
+  trailer = each("", "\n", "\r\n", " ", "# note")
+
+  // Most of these could be taken for a part of the header, or of what trails the samples.
+  samples = picks[..depth * sample_size].map(pick => "\n\r #a".bytes[pick % 5])
+  file = concat(["{format}\r\n1 1\r\n{max_sample}{header_end}", samples, trailer])
+  is_unclear = header_end.ends_with("\r\n")
+    or (header_end.ends_with("\r") and samples[0] == '\n' and not trailer.is_empty())
+  found = read_levels(file) catch _ {
+    expect is_unclear
+    return
+  }
+
+  expect not is_unclear
+  written = samples.chunks(sample_size).map(sample => Int(sample.be16(0) else sample[0]))
+  shown = written.map(sample => model.nearest(sample * 255, max_sample))
+  expect found == [[shown[0], shown[1 % depth], shown[2 % depth], 255]]
+}
+
+test "a plain image can have CR LF at the end of every line" {
+  expect read_levels("P2\r\n1 1\r\n255\r\n7\r\n") == [[7, 7, 7, 255]]
+}
