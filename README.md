@@ -65,6 +65,8 @@ A script has a `size` line, a `frames` line, and then a step on each line. A ste
 
 Sources are PGM or PPM files, plain or binary, or PAM files, which can have alpha. They lie in the script's folder or below it. Frames are saved over black, as 0001.ppm and so on.
 
+One blank ends the header of a binary PGM or PPM. If that's a CR and an LF follows, the LF counts as the first byte of the samples, and the file is refused if it has anything after its last sample, since it could then be read in two ways. So end such a header with LF alone.
+
 ## What's proved, and what's tested
 [src/full_render.stet](src/full_render.stet) defines each pixel of each frame, straight from the script's steps. The proofs start from a script, options and images that have been read, and stop at the images and regions that are handed over to be saved or printed.
 

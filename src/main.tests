@@ -696,3 +696,18 @@ test "a binary image with a CR in its header is read if there's just one way to"
       == "{header}65 65 65  66 66 66  32 32 32\n"
   })
 }
+
+// An earlier release saved this for the shot below, when its source was "P5 3 1 255\r\nAB ".
+const misread_record = "83d802944f2feaeb0116bd836e44cafb34581e73697a65203378310a6672616d65732031"
+  + "0a61203d20736f7572636520616241614f503520332031203235350d0a41422009f297131941e3b1"
+
+test "frames from a source that was misread are redone once it's mended" with scenarios {
+  with_shot(() => {
+    write_file("shot/a.comp", "size 3x1\nframes 1\na = source a")
+    write_file("shot/a", "P5 3 1 255\nAB ")
+    write_file("out/0001.ppm", "P6\n3 1\n255\n\n\n\nAAABBB")
+    write_file("out/render.record", codec.from_hex(misread_record) else panic("it's hex"))
+    expect run_command("update shot/a.comp --out out").exit_code == 0
+    expect grays("out/0001.ppm") == [65, 66, 32]
+  })
+}

@@ -10,6 +10,7 @@ pub table BadImage | message: Str {
   bad_sample       | "a sample isn't a number from 0 to the header's maximum"
   too_short        | "it has fewer pixels than its header says"
   too_long         | "it has more pixels than its header says"
+  unclear_start    | "its header ends in CR LF, so it's unclear where its pixels start"
 }
 
 // A pixel has `depth` samples: gray or red, green and blue, and then perhaps alpha.
@@ -21,12 +22,18 @@ type Reader { bytes: [u8], at: Size }
 pub fn decode(bytes: [u8]) -> Image {
   var reader = Reader { bytes, at: 0 }
   header = reader.header()
+  is_at_lf_after_cr = bytes[reader.at - 1..].starts_with("\r\n")
 
   // Each sample takes at least a byte, so a false header can't make this allocate much.
   if i128(header.width) * header.height > bytes.size { fail BadImage.too_short }
   var rows = List<List<Pixel>>()
   for _ in 0..header.height {
     rows.push(List.filled_by(header.width, _ => reader.pixel(header)))
+  }
+
+  // That LF was read as a sample. If there are bytes to spare, it may have been meant as a blank.
+  if is_at_lf_after_cr and not header.is_plain and reader.at < bytes.size {
+    fail BadImage.unclear_start
   }
 
   if not reader.word().is_empty() { fail BadImage.too_long }
