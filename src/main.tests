@@ -711,3 +711,23 @@ test "frames from a source that was misread are redone once it's mended" with sc
     expect grays("out/0001.ppm") == [65, 66, 32]
   })
 }
+
+fn make_link(name: Str, target: Str) {
+  main_host()
+    .run_function(() => file_details.make_symlink(system.any_path(target), system.any_path(name)))
+}
+
+fn write_two_drawing_shot() {
+  write_file("s.comp", "size 1x1\nframes 1-2\na = source c/#.pgm")
+  write_file("c/1.pgm", "P2 1 1 255 9")
+}
+
+test "a render doesn't create a source by way of a link to a missing frame" with scenarios {
+  with_shot(() => {
+    write_two_drawing_shot()
+    make_link("c/2.pgm", "../out/0001.ppm")
+    expect run_command("render s.comp --frames 1 --out out")
+      == refused(1, "the output folder mustn't hold a source, but it would hold c/2.pgm")
+    expect read_file_bytes("out/0001.ppm") is none
+  })
+}
