@@ -731,3 +731,61 @@ test "a render doesn't create a source by way of a link to a missing frame" with
     expect read_file_bytes("out/0001.ppm") is none
   })
 }
+
+// Each is a way for a link in the script's folder to lead on to a name beside it.
+type Hop = direct | dotted | up_and_down | through_output | through_folder_link
+
+fn Hop.target(self, name: Str) -> Text {
+  match self {
+    :direct => name
+    :dotted => ".//{name}"
+    :up_and_down => "c/../{name}"
+    :through_output => "out/../{name}"
+    :through_folder_link => "here/{name}"
+  }
+}
+
+table End     | target: Str         | is_in_output: Bool {
+  frame       | "out/0001.ppm"      | true
+  later_frame | "out/0002.ppm"      | true
+  record      | "out/render.record" | true
+  below       | "out/more/2.pgm"    | true
+  by_alias    | "alias/0001.ppm"    | true
+  beside      | "gone.pgm"          | false
+  like_output | "outer/0001.ppm"    | false
+  back_out    | "alias/../gone.pgm" | false
+}
+
+type Hops = List<Hop> where it.size <= 3
+
+test "a missing source is refused if, and only if, its links lead into the output folder" (
+  hops: Hops,
+  end: End,
+  saving: Saving,
+  has_folder: Bool,
+) with scenarios {
+  with_shot(() => {
+    // No command needs drawing 2, since drawing 1 is held.
+    write_file("s.comp", "size 2x1\nframes 1-3\na = source c/#.pgm\nb = hold a frames 1-3")
+    write_file("c/1.pgm", "P2 1 1 255 9")
+    if has_folder { write_file("out/notes", "") }
+    make_link("here", ".")
+    make_link("alias", "out")
+    var name = Text(end.target)
+    for at, hop in hops {
+      make_link("link{at}", hop.target(name))
+      name = "link{at}"
+    }
+
+    make_link("c/2.pgm", "../{name}")
+    result = run_command("{saving.arguments} s.comp --out out")
+    expect not main_host().run_function(() => io.exists("c/2.pgm") catch e { panic("{e}") })
+    if end.is_in_output {
+      expect result
+        == refused(1, "the output folder mustn't hold a source, but it would hold c/2.pgm")
+      expect ["0001.ppm", "0003.ppm"].all(frame => read_file_bytes("out/{frame}") is none)
+    } else {
+      expect result.exit_code == 0
+    }
+  })
+}

@@ -52,6 +52,18 @@ cmp demo/final/0001.ppm dusk.ppm
 ln -sf ../dusk.ppm demo/dusk.ppm
 expect_exit 1 "$PROGRAM" render demo/shot.comp
 
+# Nor can a link whose target is still missing, even if it's absolute or by way of a linked folder.
+mkdir -p late/c
+printf 'size 1x1\nframes 1-2\na = source c/#.pgm\n' > late/s.comp
+echo 'P2 1 1 255 9' > late/c/1.pgm
+ln -s late linked
+for target in ../out/0001.ppm "$(pwd -P)/late/out/0001.ppm"; do
+  ln -sf "$target" late/c/2.pgm
+  expect_exit 1 "$PROGRAM" render linked/s.comp --frames 1 --out late/out
+  expect_text err "mustn't hold a source"
+  test ! -e late/out
+done
+
 expect_exit 1 "$PROGRAM" plan missing
 expect_text err 'no such file or folder'
 
