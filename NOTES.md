@@ -12,7 +12,7 @@
 3. A held frame is computed once, however many later frames show it.
 4. Only the frames and rectangles that my request needs are computed.
 5. After an update, my frames are exactly what a fresh render would give, even if an earlier run was cut short.
-6. My source files are never written to.
+6. My source files are never written to or created, and no file is ever removed.
 
 ## Other rules
 - Pixels have 8 bits a channel, with color premultiplied by alpha. Each step rounds to the nearest level, and a matte's brightness rounds down. Deeper sources are scaled to 8 bits as they're read.
@@ -23,9 +23,9 @@
 - `--frames` and `--region` have to lie within the shot, and so do a hold's frames. `--patch` can lie anywhere.
 - `affected` applies a patch to every name of the same file, so it includes a drawing that's a link to the patched one.
 - Only the source files that a request needs have to exist, and they're all read before any frame is saved.
-- A source can't be a link that leaves the script's folder, and the output folder can't hold a source at any depth. That check, like `affected`, doesn't follow a link whose target doesn't exist yet.
+- A source can't be a link that leaves the script's folder, and the output folder can't hold a source at any depth. Nor can it be where a source's links lead, even if that file or the folder doesn't exist yet. A link to a missing file elsewhere in the script's folder is fine until a request needs it. `affected` doesn't follow such a link.
 - An output folder is refused if one of the shot's frames there is a symbolic link. Hard links are fine, and so are links under other names.
-- A saved region has its rectangle in its name, as in 0004.2x1+2+1.ppm. `update` leaves those alone, and no command removes a file.
+- A saved region has its rectangle in its name, as in 0004.2x1+2+1.ppm. `update` leaves those alone.
 - The warning about frames that aren't in the shot goes by name alone, so it counts a link or a folder named 0009.ppm, but not 9.ppm, 00009.ppm, 1000000.ppm or a saved region. It goes by the script's `frames` line, whatever `--frames` says, and a run that fails doesn't give it.
 - Only a render of the whole shot, or an update, writes render.record.
 - render.record ends with a checksum. One that fails it isn't usable, and nor is one from a release that renders any pixel differently. That guards against damage and hand edits, and not against someone who forges the checksum too.

@@ -77,7 +77,7 @@ These are proved for any script and any images:
 - A pixel is planned if, and only if, it's requested, or is stale in an update, or a planned pixel is made from it. Only planned rectangles are computed. `render` loads only the files that they need, while `update` loads all that a full render needs, to compare them.
 - An update saves every frame that has a stale pixel before it saves its record. It builds on a frame only if the record is of the same script and has that frame's digest. Each frame that it saves or leaves is then a full render of the new sources, **provided that** a file with the recorded digest reads back as a render of the recorded sources.
 - A record is given the sources that were rendered, and the digest of each whole frame.
-- A dry run saves no file, and no command removes one. An output folder is only accepted once the system has said that each source lies outside it.
+- A dry run saves no file, and no command removes one. An output folder is only accepted once the system has said that each source lies outside it, and so does the place that was found at the end of its links.
 
 These are checked as it runs:
 - That a render has the pixels that it's about to read, and hasn't dropped them early, on every read.
@@ -88,6 +88,7 @@ These are checked as it runs:
 The rest is only tested:
 - Reading scripts, options and images, naming the file that a source has at a frame, and finding the sources that are links to a patched file.
 - Writing frames, tables and the record, and so the proviso above. A record with any one bit flipped is refused.
+- Following a source's links to a file that doesn't exist yet, so that a run can't create it.
 - Finding and listing the frames in the output folder that aren't in the shot.
 - That a release which changes the pixels refuses older records. Its author has to raise `pixels_version`, and a test of one sample shot fails until they do.
 - That the patches which `update` finds are small, and number at most 64. The proof only says that they miss no change.

@@ -779,7 +779,7 @@ test "a missing source is refused if, and only if, its links lead into the outpu
 
     make_link("c/2.pgm", "../{name}")
     result = run_command("{saving.arguments} s.comp --out out")
-    expect not main_host().run_function(() => io.exists("c/2.pgm") catch e { panic("{e}") })
+    expect main_host().run_function(() => io.stat("c/2.pgm") catch e { panic("{e}") }) is none
     if end.is_in_output {
       expect result
         == refused(1, "the output folder mustn't hold a source, but it would hold c/2.pgm")

@@ -27,15 +27,18 @@ const checksum_size = 8
 
 pub type OutputFolder { path: Path, canvas: Rect }
 
-// Refuses a folder that holds any source, since a frame could replace it. Also refuses one in which
-// a frame is a symbolic link, since saving another frame could change what that one shows.
+// Refuses a folder that holds any source, or would if it existed, since a frame could replace or
+// create it. Also refuses one in which a frame is a symbolic link, since saving another frame could
+// change what that one shows.
 pub fn OutputFolder.open(path: Path, shot: Shot) -> OutputFolder {
   claim if succeeds {
     result.path == path and every node in shot.graph.nodes { is_outside(node, path) }
   }
 
   for node in shot.graph.nodes {
-    if node.recipe is :load(file) and io.is_within(shot.source_path(file), path) {
+    :load(file) = node.recipe else continue
+    if io.is_within(shot.source_path(file), path)
+        or (shot.link_destination(file) is some(destination) and io.is_within(destination, path)) {
       fail BadInput { message: "the output folder mustn't hold a source, but it would hold {file}" }
     }
   }
@@ -55,16 +58,21 @@ fn OutputFolder.refuse_link(self, frame: Frame) {
   }
 }
 
-// Whether the node's file, if it has one, has been found to lie outside the folder.
+// Whether the node's file, if it has one, has been found to lie outside the folder, and so has the
+// place that its links lead to.
 spec fn is_outside(node: Node, folder: Path) -> Bool {
   if node.recipe is :load(file) {
-    any Shot.source_path(_, name) returned source {
-      name == file
-        and any io.is_within(inner, outer) returned false { inner == source and outer == folder }
-    }
+    (any Shot.source_path(_, name) returned source { name == file and was_outside(source, folder) })
+      and any Shot.link_destination(_, name) returned found {
+        name == file and if found is some(destination) { was_outside(destination, folder) }
+      }
   } else {
     true
   }
+}
+
+spec fn was_outside(path: Path, folder: Path) -> Bool {
+  any io.is_within(inner, outer) returned false { inner == path and outer == folder }
 }
 
 // Makes the folder if it's missing, and waits until no other run is writing there.
