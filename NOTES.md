@@ -1,20 +1,21 @@
 # Notes
 
 ## Open questions about the spec
-- **How is a changed patch given?** The spec doesn't say. `affected` takes a rectangle and only lists what it reaches. `update` takes the edited source files, and finds the patches itself, so that a mistyped rectangle can't leave stale pixels.
-- **What is a "small numeric image"?** Here it's a Netpbm file, whose plain form is just rows of numbers. A shot's sources have to fit in memory together.
-- **Should the clear space around a source count as work?** It does here, so a blur by 5000 of one pixel takes 770 MB, and a fast pan over a still keeps its whole path in memory. Cropping each step to where it has pixels would avoid that, but a plan would then have to read the sources.
-- **Can someone hostile write to the output folder?** It's assumed not. They could forge render.record's checksum, and so hide an edit from `update`. Stopping that needs a key that's kept elsewhere.
+None.
 
 ## Rules that must always hold
 1. A region that I ask for matches the same region of a full render, pixel for pixel.
 2. Every output pixel that a change alters lies within the regions listed.
 3. A held frame is computed once, however many later frames show it.
 4. Only the frames and rectangles that my request needs are computed.
-5. After an update, my frames are exactly what a fresh render would give, even if an earlier run was cut short.
+5. After an update, the shot's frames are exactly what a fresh render would give, even if an earlier run was cut short.
 6. My source files are never written to or created, and no file is ever removed.
 
 ## Other rules
+- Sources are Netpbm files, and a shot's sources have to fit in memory together.
+- `affected` takes a rectangle and only lists what it reaches. `update` finds its own patches in the edited files, so that a mistyped rectangle can't leave stale pixels.
+- The clear space around a source counts as work, so a blur by 5000 of one pixel takes 770 MB, and a fast pan over a still keeps its whole path in memory.
+- Nobody hostile writes to the output folder.
 - Pixels have 8 bits a channel, with color premultiplied by alpha. Each step rounds to the nearest level, and a matte's brightness rounds down. Deeper sources are scaled to 8 bits as they're read.
 - A PAM is refused if its DEPTH isn't the number of channels that its TUPLTYPE has. With no TUPLTYPE, a depth of 2 or 4 ends with alpha.
 - Steps aren't cropped to the frame, so pixels that are shifted out of it can be blurred or shifted back in.
