@@ -88,6 +88,8 @@ pub fn blurred(image: Image, rect: Rect, radius: Size) -> Image {
     invariant columns.size == rect.right - rect.left + 2 * radius
     invariant are_column_sums(columns, image, left, y - radius, y + radius)
     invariant rows.size == y - rect.top
+
+    // Each row so far is a row of the blurred image.
     invariant every j in 0..rows.size { is_blurred_row(rows[j], image, rect, rect.top + j, radius) }
 
     add_row(edit columns, image, left, y + radius)

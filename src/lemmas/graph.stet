@@ -124,6 +124,8 @@ proof fn node_is_shared(graph: Graph, script: Script, step: StepId, one: Frame, 
   if one < later {
     previous = Frame(later - 1)
     cell_is_right(graph, script, step, previous)
+
+    // The later frame's node follows the script, just as the previous one's does.
     cell_is_right(graph, script, step, later)
     is_same_between(script, step, one, previous, later)
     node_is_shared(graph, script, step, one, previous)
