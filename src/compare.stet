@@ -211,11 +211,7 @@ fn cut(box: Rect, half: Rect, before: Image, after: Image) -> List<Rect> {
   (box.minus(half) + [half]).filter_map(part => trimmed(part, before, after))
 }
 
-fn total_area(rects: [Rect]) -> i128 {
-  var total: i128 = 0
-  for rect in rects { total += rect.area() }
-  total
-}
+fn total_area(rects: [Rect]) -> i128 { rects.sum(rect => rect.area()) }
 
 // Returns the box around the changed pixels in a rectangle, if it has any.
 fn trimmed(rect: Rect, before: Image, after: Image) -> Rect? {
