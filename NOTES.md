@@ -1,7 +1,7 @@
 # Notes
 
 ## Open questions about the spec
-None.
+- **Should a source that no request needs be allowed to link out of the script's folder?** A link to a missing file outside the output folder is meant to be fine. But `render --out` and `update` refuse any link that leaves the script's folder, needed or not, so it's only fine if it stays inside.
 
 ## Rules that must always hold
 1. A region that I ask for matches the same region of a full render, pixel for pixel.
@@ -24,7 +24,7 @@ None.
 - `--frames` and `--region` have to lie within the shot, and so do a hold's frames. `--patch` can lie anywhere.
 - `affected` applies a patch to every name of the same file, so it includes a drawing that's a link to the patched one.
 - Only the source files that a request needs have to exist, and they're all read before any frame is saved.
-- A source can't be a link that leaves the script's folder, and the output folder can't hold a source at any depth. Nor can it be where a source's links lead, even if that file or the folder doesn't exist yet. A link to a missing file elsewhere in the script's folder is fine until a request needs it. `affected` doesn't follow such a link.
+- A source can't be a link that leaves the script's folder, and the output folder can't hold a source at any depth. That includes the file at the end of a source's links, even if that file or the folder doesn't exist yet. A link to a missing file elsewhere in the script's folder is fine until a request needs it. `affected` doesn't follow such a link.
 - An output folder is refused if one of the shot's frames there is a symbolic link. Hard links are fine, and so are links under other names.
 - A saved region has its rectangle in its name, as in 0004.2x1+2+1.ppm. `update` leaves those alone.
 - The warning about frames that aren't in the shot goes by name alone, so it counts a link or a folder named 0009.ppm, but not 9.ppm, 00009.ppm, 1000000.ppm or a saved region. It goes by the script's `frames` line, whatever `--frames` says, and a run that fails doesn't give it.

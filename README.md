@@ -98,3 +98,5 @@ The rest is only tested:
 All four commands are run on random shots and compared with a slow model, which decides for itself which frames share a picture. The printed tables are read back, and have to hold every altered pixel and just the work that's needed. The edits include paint, alpha alone and a new size.
 
 A nine-step shot of 48 frames at 1920x1080 renders in about 3 seconds and 120 MB. Planning takes about a second for 2,000 frames of crossing pans, and grows with the square of the length when a pan is diagonal.
+
+The percentages count pixels, and not time. Painting a wire out of 24 HD frames takes about half the time of a full render, since each frame is still read and saved whole. Each patch has a cost of its own, so that update can take longer than a full render: about twice as long under a blur by 200, and longer too in a shot of 100 frames or more whose pans cross.
