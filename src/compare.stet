@@ -155,6 +155,13 @@ fn cut_up(boxes: [Rect], before: Image, after: Image) -> List<Rect> {
 
   var pieces = boxes.map(box => assess(box, before, after))
   while pieces.size < max_patches {
+    // No cut loses a changed pixel.
+    invariant every x: Int, y: Int {
+      if covers(boxes, x, y) and not agree_at(before, after, x, y) {
+        any piece in pieces { piece.rect.has(x, y) }
+      }
+    }
+
     at = pieces.find_max_by(piece => piece.saving) else break
     if pieces[at].saving == 0 { break }
     halves = best_halves(pieces.remove(at).rect, before, after)
