@@ -1,15 +1,16 @@
 # Notes
 
 ## Open questions about the spec
-- **Should a source that no request needs be allowed to link out of the script's folder?** A link to a missing file outside the output folder is meant to be fine. But `render --out` and `update` refuse any link that leaves the script's folder, needed or not, so it's only fine if it stays inside.
+None.
 
 ## Rules that must always hold
 1. A region that I ask for matches the same region of a full render, pixel for pixel.
-2. Every output pixel that a change alters lies within the regions listed.
+2. Every output pixel that an edit alters, whether to the script or to a source, lies within the regions listed.
 3. A held frame is computed once, however many later frames show it.
 4. Only the frames and rectangles that my request needs are computed.
-5. After an update, the shot's frames are exactly what a fresh render would give, even if an earlier run was cut short.
+5. After an update, the shot's frames are exactly what a fresh render would give, even if an earlier run, with this script or another, was cut short.
 6. My source files are never written to or created, and no file is ever removed.
+7. An intact frame that my edits don't reach is neither computed nor saved again.
 
 ## Other rules
 - Sources are Netpbm files, and a shot's sources have to fit in memory together.
@@ -19,18 +20,22 @@
 - Pixels have 8 bits a channel, with color premultiplied by alpha. Each step rounds to the nearest level, and a matte's brightness rounds down. Deeper sources are scaled to 8 bits as they're read.
 - A PAM is refused if its DEPTH isn't the number of channels that its TUPLTYPE has. With no TUPLTYPE, a depth of 2 or 4 ends with alpha.
 - Steps aren't cropped to the frame, so pixels that are shifted out of it can be blurred or shifted back in.
-- What's needed and what's affected go by geometry, and not by what the pixels hold. A rectangle counts even where it's clear, masked out or hidden by another layer.
+- What's needed, and what a patch affects under an unchanged script, go by geometry and not by what the pixels hold. A rectangle counts even where it's clear, masked out or hidden by another layer.
 - Numbers in scripts and options have at most six digits. There's no other limit on size, so a huge blur can run out of memory. `plan` shows the sizes without computing them.
 - `--frames` and `--region` have to lie within the shot, and so do a hold's frames. `--patch` can lie anywhere.
 - `affected` applies a patch to every name of the same file, so it includes a drawing that's a link to the patched one.
 - Only the source files that a request needs have to exist, and they're all read before any frame is saved.
-- A source can't be a link that leaves the script's folder, and the output folder can't hold a source at any depth. That includes the file at the end of a source's links, even if that file or the folder doesn't exist yet. A link to a missing file elsewhere in the script's folder is fine until a request needs it. `affected` doesn't follow such a link.
+- A source can't be a link that leaves the script's folder, needed or not, and the output folder can't hold a source at any depth. That includes the file at the end of a source's links, even if that file or the folder doesn't exist yet. A link to a missing file elsewhere in the script's folder is fine until a request needs it. `affected` doesn't follow such a link.
 - An output folder is refused if one of the shot's frames there is a symbolic link. Hard links are fine, and so are links under other names.
 - A saved region has its rectangle in its name, as in 0004.2x1+2+1.ppm. `update` leaves those alone.
 - The warning about frames that aren't in the shot goes by name alone, so it counts a link or a folder named 0009.ppm, but not 9.ppm, 00009.ppm, 1000000.ppm or a saved region. It goes by the script's `frames` line, whatever `--frames` says, and a run that fails doesn't give it.
 - Only a render of the whole shot, or an update, writes render.record.
 - render.record ends with a checksum. One that fails it isn't usable, and nor is one from a release that renders any pixel differently. That guards against damage and hand edits, and not against someone who forges the checksum too.
-- `update` renders everything if there's no usable record, or if the script has changed in more than comments and spacing. It renders a frame whole if that's missing or was altered, so retouching an output frame doesn't last.
+- `update` renders everything if there's no usable record, or if the script has a new `size`. It renders a frame whole if that's missing or was altered, so retouching an output frame doesn't last. A frame that the record doesn't have counts as missing, even if an earlier render left its file there.
+- After any other edit to the script, `update` redoes only what the edit reaches. It matches frames by number, and compares them by what they're made of, and never by the names of steps.
+- The script has changed if the words of its lines have, so `by +1,0` for `by 1,0` is named as a change, though it affects nothing. Nor does a shift by 0,0 or a blur by 0.
+- When the script has changed, a file's patches only count within its old and new extents, and a matte's only within the extent of what it masks. So a repaint may affect less than it would alone.
+- Layers that are only grouped differently can round differently, so that affects the extents of enough of them to leave the rest grouped as they were. Of two neighbors that swap places, only the smaller is redone.
 - A patch that `update` finds is the box around changed pixels that touch. Past 32 in one file, the two are joined that add the fewest pixels, or any two that add at most 8.
 - Boxes are then halved and trimmed to follow a thin stroke, up to 64 patches a file. A box is left whole unless cutting it finely would save a quarter of it and over 8 pixels, and all are left whole unless the cuts save an eighth of their total. So a lone solid rectangle is one patch, and so is dense grain.
 - Runs that share an output folder wait their turn, and render the script and sources as they are when it comes. So a run that's refused for a bad option or source may leave a new, empty folder.
