@@ -62,6 +62,11 @@ fn difference(before: Image, after: Image) -> Region {
   region
 }
 
+// Returns the box around the pixels that aren't clear, if there are any.
+pub fn painted_box(image: Image) -> Rect? {
+  without_margins(image.rect, Image.blank(Rect.sized(1, 1)), image)
+}
+
 // Everywhere else, both versions are clear.
 fn painted_parts(before: Image, after: Image) -> List<Rect> {
   before.rect.minus(after.rect) + [after.rect]

@@ -21,6 +21,14 @@ pub type Recipe =
   | mask(input: NodeId, matte: NodeId)
   | layer(top: NodeId, bottom: NodeId)
 
+pub fn Recipe.inputs(self) -> List<NodeId> {
+  match self {
+    :load(_) => []
+    :shift(input, _) | :blur(input, _) => [input]
+    :mask(first, second) | :layer(first, second) => [first, second]
+  }
+}
+
 // `frame` is the first frame at which the step has this picture.
 pub data Node { step: StepId, frame: Frame, recipe: Recipe }
 

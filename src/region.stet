@@ -70,6 +70,11 @@ pub fn Region.union(self, other: Region) -> Region {
   both
 }
 
+// A union that takes little time if either region has few rectangles.
+pub fn merged(one: Region, other: Region) -> Region {
+  if one.rects.size >= other.rects.size { one.union(other) } else { other.union(one) }
+}
+
 pub fn Region.moved(self, dx: Int, dy: Int) -> Region {
   claim every p: Point { result.has(p.x, p.y) == @has(p.x - dx, p.y - dy) }
 
