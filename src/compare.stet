@@ -50,7 +50,7 @@ spec fn is_covered(before: Footage, after: Footage, patches: Patches, file: Str)
   }
 }
 
-fn difference(before: Image, after: Image) -> Region {
+pub fn difference(before: Image, after: Image) -> Region {
   claim every x: Int, y: Int { result.has(x, y) or agree_at(before, after, x, y) }
 
   var boxes = List<Rect>()

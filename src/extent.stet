@@ -3,7 +3,7 @@ import ./compare { painted_box }
 import ./graph { Graph, NodeId }
 import ./meaning { Footage }
 import ./rect { Rect }
-import ./region { Region }
+import ./region { Region, merged }
 
 // `boxes` has each file's extent. A node's is only worked out once it's asked for, since those of a
 // tall stack have many rectangles, and most edits need few of them.
@@ -41,13 +41,18 @@ pub fn Extents.of_node(edit self, node: NodeId) -> Region {
   @recall(node)
 }
 
+// Returns the part of a region that lies in a node's extent.
+pub fn Extents.clip(edit self, region: Region, node: NodeId) -> Region {
+  if region.is_empty() { region } else { region.intersection(@of_node(node)) }
+}
+
 fn Extents.work_out(self, node: NodeId) -> Region {
   match @graph.nodes[node].recipe {
     :load(file) => if @of_file(file) is some(box) { Region.of(box) } else { Region() }
     :shift(input, by) => @recall(input).moved(by.x, by.y)
     :blur(input, radius) => @recall(input).grown(radius)
     :mask(input, _) => @recall(input)
-    :layer(top, bottom) => region.merged(@recall(top), @recall(bottom))
+    :layer(top, bottom) => merged(@recall(top), @recall(bottom))
   }
 }
 

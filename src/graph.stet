@@ -29,6 +29,20 @@ pub fn Recipe.inputs(self) -> List<NodeId> {
   }
 }
 
+// The same recipe, with another file or other inputs.
+pub fn Recipe.applied_to(self, file: Str, renumber: fn(NodeId) -> NodeId) -> Recipe {
+  match self {
+    :load(_) => :load(file)
+    :shift(input, by) => :shift(renumber(input), by)
+    :blur(input, radius) => :blur(renumber(input), radius)
+    :mask(input, matte) => :mask(renumber(input), renumber(matte))
+    :layer(top, bottom) => :layer(renumber(top), renumber(bottom))
+  }
+}
+
+// What a recipe does, whatever it does that to.
+pub fn Recipe.action(self) -> Recipe { @applied_to("", _ => 0) }
+
 // `frame` is the first frame at which the step has this picture.
 pub data Node { step: StepId, frame: Frame, recipe: Recipe }
 

@@ -105,6 +105,16 @@ pub fn Region.within(self, bounds: Rect) -> Region {
   inside
 }
 
+pub fn Region.intersection(self, other: Region) -> Region {
+  var both = Region()
+  for rect in @rects {
+    // A rectangle that's all in the other region stays in one piece, to keep listings short.
+    for part in uncovered(rect, uncovered(rect, other.rects)) { both.add(part) }
+  }
+
+  both
+}
+
 // Returns the parts of `whole` that none of `rects` covers.
 pub fn uncovered(whole: Rect, rects: [Rect]) -> List<Rect> {
   claim every x: Int, y: Int {

@@ -1,3 +1,5 @@
+import ./model { places }
+
 type Place = Int where 0 <= it <= 7
 type Side = Int where 1 <= it <= 5
 
@@ -45,4 +47,18 @@ test "a rectangle that crosses many strips stays whole, and they keep the rest" 
   region.add(band)
   expect region.rects.has(band)
   expect region.area() == 100 + 8 * (max_holes + 1)
+}
+
+test "an intersection has just the pixels that both regions have" (
+  ones: [(Place, Place, Side, Side); 3],
+  others: [(Place, Place, Side, Side); 3],
+) {
+  var one = Region(), other = Region()
+  for (left, top, width, height) in ones { one.add(rect_at(left, top, width, height)) }
+  for (left, top, width, height) in others { other.add(rect_at(left, top, width, height)) }
+  expect pixels_in(one.intersection(other)) == pixels_in(one).intersection(pixels_in(other))
+}
+
+fn pixels_in(region: Region) -> Set<(Int, Int)> {
+  Set.of(region.rects.flat_map(rect => places(rect)))
 }
