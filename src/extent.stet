@@ -46,6 +46,17 @@ pub fn Extents.clip(edit self, region: Region, node: NodeId) -> Region {
   if region.is_empty() { region } else { region.intersection(@of_node(node)) }
 }
 
+// Returns the extent of what a node adds to one of its inputs. Elsewhere, the two are the same.
+pub fn Extents.added_to(edit self, input: NodeId, node: NodeId) -> Region {
+  match @graph.nodes[node].recipe {
+    :layer(top, bottom) if bottom == input => @of_node(top)
+    :layer(top, bottom) if top == input => @of_node(bottom)
+    :shift(from, by) if from == input and by.x == 0 and by.y == 0 => Region()
+    :blur(from, 0) if from == input => Region()
+    else => panic("only a step that stacks its inputs is read as added or removed")
+  }
+}
+
 fn Extents.work_out(self, node: NodeId) -> Region {
   match @graph.nodes[node].recipe {
     :load(file) => if @of_file(file) is some(box) { Region.of(box) } else { Region() }

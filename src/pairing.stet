@@ -8,7 +8,9 @@ pub data Pair { before: NodeId, after: NodeId }
 
 // One way to see a pair's new picture as an edit of its old one.
 pub type Reading =
-  | same_step  // Both do the same thing, each to its own inputs.
+  | same_step              // Both do the same thing, each to its own inputs.
+  | removed(rest: NodeId)  // The old picture's last step was taken out, leaving this input.
+  | added(rest: NodeId)    // The new picture's last step was put in, over this input.
 
 // Returns the pairs that the outputs lead to, each with its readings. One that has none is a
 // replacement.

@@ -42,6 +42,8 @@ fn Revision.compare(edit self, pair: Pair, readings: [Reading]) {
 fn Revision.read_as(edit self, pair: Pair, reading: Reading) -> Region {
   match reading {
     :same_step => @passed_forward(pair)
+    :removed(rest) => merged(@before.added_to(rest, pair.before), @recall(rest, pair.after))
+    :added(rest) => merged(@recall(pair.before, rest), @after.added_to(rest, pair.after))
   }
 }
 
