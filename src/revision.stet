@@ -4,7 +4,7 @@ import ./affected { Patches }
 import ./compare { difference }
 import ./extent { Extents }
 import ./graph { NodeId }
-import ./pairing { Pair, Reading, pair_up }
+import ./pairing { Pair, Reading, Readings }
 import ./region { Region, merged }
 
 // `patches` compares the files that have the same name, and `known` has the pairs compared so far.
@@ -15,9 +15,9 @@ pub fn revised(
   take before: Extents,
   take after: Extents,
   patches: Patches,
+  readings: Readings,
   outputs: [Pair],
 ) -> List<Region> {
-  readings = pair_up(before, after, outputs)
   var revision = Revision { before, after, patches, known: Map() }
 
   // Nodes come after their inputs, so in this order, pairs do too.

@@ -2,9 +2,11 @@ import ./compare { find_patches }
 import ./graph { Graph }
 import ./image { Image }
 import ./meaning { Footage }
+import ./pairing { pair_up }
 import ./parse { parse }
 import ./pixel { Pixel, clear }
 import ./rect { Rect }
+import ./script { Script }
 
 const width = 12
 
@@ -21,36 +23,33 @@ const files = [
   ("walk3", "wx.y........"),
 ]
 
-fn drawn_files() -> Footage {
-  Map.of(
-    files,
-    ((name, row)) => (
-      Text(name),
-      Image.drawn(Rect.sized(width, 1), (x, _) => {
-        if row[x] == '.' { clear } else { Pixel.from_straight(row[x], row[x], row[x], 255) }
-      }),
-    ),
-  )
+fn drawn_files() -> Footage { Map.of(files, ((name, row)) => (Text(name), drawn_row(row))) }
+
+fn drawn_row(row: Str) -> Image {
+  Image.drawn(Rect.sized(width, 1), (x, _) => {
+    if row[x] == '.' { clear } else { Pixel.from_straight(row[x], 0, 0, 255) }
+  })
 }
 
-fn graph_of(steps: Str) -> Graph {
+fn script_of(steps: Str) -> Script {
   sources = files.map(((name, _)) => "{name} = source {name}\n").join("")
-  Graph(
-    parse("size {width}x1\nframes 1-3\n{sources}walk = source walk#\n{steps.replace("; ", "\n")}")
-  )
+  parse("size {width}x1\nframes 1-3\n{sources}walk = source walk#\n{steps.replace("; ", "\n")}")
 }
 
 // Draws the pixels of a frame's row that the edit affects.
 fn affected_row(was: Str, now: Str, frame: Int = 1) -> Text {
-  (earlier, later, footage) = (graph_of(was), graph_of(now), drawn_files())
-  pair = Pair { before: earlier.output_at(frame), after: later.output_at(frame) }
-  patches = find_patches(footage, footage)
-  regions = revised(Extents(earlier, footage), Extents(later, footage), patches, [pair])
-  List
-    .filled_by(width, x => {
-      if regions[0].within(Rect.sized(1, 1).moved(x, 0)).is_empty() { "." } else { "#" }
-    })
-    .join("")
+  (earlier, script, footage) = (script_of(was), script_of(now), drawn_files())
+  (old_graph, graph) = (Graph(earlier), Graph(script))
+  (before, after) = (Extents(old_graph, footage), Extents(graph, footage))
+  outputs = [Pair { before: old_graph.output_at(frame), after: graph.output_at(frame) }]
+  readings = pair_up(earlier, before, script, after, outputs)
+  rects = revised(before, after, find_patches(footage, footage), readings, outputs)[0].rects
+  var row = ""
+  for x in 0..width {
+    row.add(if rects.any(rect => rect.left <= x < rect.right) { "#" } else { "." })
+  }
+
+  row
 }
 
 test "names, the order of lines and unused steps affect nothing" {
@@ -94,4 +93,60 @@ test "a new hold affects the patches in which the drawings differ, or whatever h
   expect affected_row(ones, held, frame: 3) == "...#........"
   running = "a = shift dog by 1,0 moving 3,0"
   expect affected_row(running, "{running}; b = hold a frames 1-3", frame: 3) == "..##....##.."
+}
+
+// Layers these steps, from the top down. Each is either put over those below, or under those above.
+fn stacked(names: Str, is_built_down: Bool) -> Text {
+  order = if is_built_down { names.words().list() } else { names.words().list().reversed() }
+  var steps = "s0 = hold {order[0]} frames 1"
+  for at in 1..order.size {
+    inputs = if is_built_down { "s{at - 1} over {order[at]}" } else { "{order[at]} over s{at - 1}" }
+    steps.add("; s{at} = layer {inputs}")
+  }
+
+  steps
+}
+
+fn restacked(was: Str, now: Str) -> Text {
+  row = affected_row(stacked(was, false), stacked(now, false))
+  expect affected_row(stacked(was, true), stacked(now, true)) == row
+  expect affected_row(stacked(now, false), stacked(was, false)) == row
+  row
+}
+
+test "an element that's added, removed or replaced affects its extents, anywhere in the stack" {
+  now = each("owl dog cat plate", "dog owl cat plate", "dog cat owl plate", "dog cat plate owl")
+  expect restacked("dog cat plate", now) == "........#..."
+  expect restacked("plate", "plate dog") == ".##........."
+  expect restacked("dog cat plate", "owl cat plate") == ".##.....#..."
+  expect restacked("dog cat plate", "cat plate owl") == ".##.....#..."
+  expect restacked("owl cat plate", "cat owl cat plate") == "....###....."
+}
+
+test "reordering affects just elements that changed places" {
+  expect restacked("cat dog owl plate", "dog owl cat plate") == "....###....."
+  expect restacked("dog owl cat plate", "cat owl dog plate") == ".##.###....."
+  expect restacked("dog plate", "plate dog") == ".##........."
+}
+
+test "a new take is recognized beside other edits to its stack" {
+  expect restacked("plate", each("dog plate2", "plate2 dog")) == ".##.......#."
+  expect restacked("cat plate", "owl cat2 plate2") == "........#.##"
+  expect restacked("dog plate", "plate2 owl") == ".##.....#.#."
+  expect restacked("dog plate owl", "cat owl plate2 dog") == ".##.###.#.#."
+}
+
+test "a shift by nothing, or a blur by nothing, affects nothing" {
+  step = each("blur a by 0", "shift a by 0,0", "shift a by 0,0 moving 1,0")
+  expect affected_row(
+    "a = layer dog over cat; c = layer a over plate",
+    "a = layer dog over cat; b = {step}; c = layer b over plate",
+  ) == "............"
+}
+
+test "a group that's doubled again and again is compared once" {
+  doubled = List.filled_by(60, at => "s{at + 1} = layer s{at} over s{at}").join("; ")
+  was = "s0 = source plate; {doubled}"
+  expect affected_row(was, "{was}; top = layer owl over s60") == "........#..."
+  expect affected_row(was, "s0 = layer owl over plate2; {doubled}") == "........#.#."
 }
