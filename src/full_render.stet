@@ -123,11 +123,12 @@ pub spec fn is_full_render(image: Image, script: Script, footage: Footage, frame
   image.rect == script.canvas and shows(image, script, footage, frame)
 }
 
-// Whether going from `before` to `after` leaves a frame as it was outside the region. The frame is
-// `age` frames into the shot.
+// Whether going from one script and its sources to another leaves a frame as it was outside the
+// region. The frame is `age` frames into the new shot.
 pub spec fn alters_only(
-  script: Script,
+  earlier: Script,
   before: Footage,
+  script: Script,
   after: Footage,
   age: Int,
   region: Region,
@@ -135,7 +136,7 @@ pub spec fn alters_only(
   frame = Frame.of(script.frames.first + age) else return false
   every channel: Channel, x: Int, y: Int {
     if script.canvas.has(x, y) and not region.has(x, y) {
-      frame_level(script, before, frame, channel, x, y)
+      frame_level(earlier, before, frame, channel, x, y)
         == frame_level(script, after, frame, channel, x, y)
     }
   }

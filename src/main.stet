@@ -21,7 +21,7 @@ type Command =
   | plan(script: cli.File, PlanOptions)  // list the frames and rectangles that each step needs
   | render(script: cli.File, RenderOptions)  // render the shot, or a part of it
   | affected(script: cli.File, source: Text, AffectedOptions)  // list what a patch would affect
-  | update(script: cli.File, UpdateOptions)  // redo just what edits to the sources have affected
+  | update(script: cli.File, UpdateOptions)  // redo just what edits to the script or sources reach
 
 data PlanOptions {
   frames: Text?,  // only these frames, such as 7 or 7-12

@@ -215,13 +215,47 @@ test "a frame that's missing or was painted on is redone whole" with scenarios {
   })
 }
 
-test "a new comment changes nothing, and a new step changes everything" with scenarios {
+test "a new comment changes nothing, and a new size changes everything" with scenarios {
   with_shot(() => {
     render_shot()
     write_file("shot/a.comp", "// Final.\n{script_text}")
     expect update_shot().contains("(0.0%)")
     write_file("shot/a.comp", "{script_text}\nsoft = blur out by 1")
+    expect update_shot().starts_with("The script has changed: soft\n\n")
+    expect_fresh_frames()
+    write_file("shot/a.comp", script_text.replace("4x2", "3x2"))
     expect update_shot().starts_with("The script has changed, so everything is rendered.")
+    expect_fresh_frames()
+  })
+}
+
+test "frames are matched by number, and one that's new to the shot counts as missing"
+    with scenarios {
+  with_shot(() => {
+    render_shot()
+    write_file("shot/dot2.pgm", "P2 1 1 255 100")
+    remove_file("shot/dot1.pgm")
+    write_file("shot/a.comp", script_text.replace("frames 1-", "frames 2-"))
+    result = run_command("update shot/a.comp --out out")
+    expect result.stderr == "{leftovers_warning}1\n"
+    expect result.stdout.starts_with("""
+      The script has changed: held
+
+      No source has changed.
+
+      affected  frames  rectangles
+      out       2       2x1+0+1
+      out       3       2x1+1+1
+      out       4       2x1+2+1
+
+      step
+      """)
+    expect grays("out/0002.ppm") == [1, 2, 3, 4, 100, 6, 7, 8]
+
+    // Frame 1 is still in the folder, but no longer in the record.
+    write_file("shot/dot1.pgm", "P2 1 1 255 50")
+    write_file("shot/a.comp", script_text)
+    expect update_shot().contains("1 frame is missing or altered")
     expect_fresh_frames()
   })
 }

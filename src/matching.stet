@@ -121,7 +121,7 @@ fn Looks.stillest_first(self, matches: [Match]) -> List<Match> {
 fn lined_up(before: Stack, after: Stack, candidates: [Match]) -> List<Match> {
   var kept = List<Match>(), batches: List<[Match]> = [candidates]
   while batches.pop() is some(batch) {
-    if line_up(before, after, kept + batch) is not none {
+    if line_up(before, after, (copy kept) + batch) is not none {
       kept.extend(batch)
     } else if batch.size > 1 {
       batches.push(batch[batch.size / 2..])

@@ -20,12 +20,7 @@ table Verb | form: Str {
 }
 
 pub fn parse(text: Str) -> Script {
-  var lines = List<Line>()
-  for index, line in text.trim_prefix("\u{feff}").lines() {
-    words = line.cut_text("//").0.words().list()
-    if not words.is_empty() { lines.push(Line { number: index + 1, words }) }
-  }
-
+  lines = lines_of(text)
   if lines.size < 3 {
     message = "a script needs a size, its frames and at least one step"
     fail ScriptError { line: lines.last()?.number else 1, message }
@@ -50,6 +45,31 @@ pub fn parse(text: Str) -> Script {
   }
 
   Script { canvas, frames, steps }
+}
+
+fn lines_of(text: Str) -> List<Line> {
+  var lines = List<Line>()
+  for index, line in text.trim_prefix("\u{feff}").lines() {
+    words = line.cut_text("//").0.words().list()
+    if not words.is_empty() { lines.push(Line { number: index + 1, words }) }
+  }
+
+  lines
+}
+
+// Returns the name of each step whose line isn't in the earlier script, word for word. It's none if
+// the two scripts only differ in comments and spacing.
+pub fn rewritten_steps(earlier: Str, text: Str) -> List<Text>? {
+  old_lines = lines_of(earlier).map(line => line.words.join(" "))
+  lines = lines_of(text).map(line => line.words.join(" "))
+  if lines == old_lines { return none }
+  known = Set.of(old_lines)
+  var names = List<Text>()
+  for line in lines {
+    if line.cut_text(" = ") is (name, some(_)) and not known.has(line) { names.push(name) }
+  }
+
+  names
 }
 
 fn is_name(word: Str) -> Bool {

@@ -61,3 +61,16 @@ test "a damaged script is read or refused, and never panics" (position: u16, byt
   bytes[Int(position) % bytes.size] = byte
   _ = problem(bytes.utf8_lossy())
 }
+
+test "a step is rewritten if its words are, wherever its line stands" {
+  earlier = "size 2x2\nframes 1-4\na = source a\nb = source b\nc = shift a by 1,0"
+  expect rewritten_steps(earlier, "\u{feff}// Final.\n\n{earlier.replace(" ", " \t")} // c") is none
+  expect rewritten_steps(earlier, earlier.replace("1,0", "+1,0").replace("b = ", "z = "))
+    == ["z", "c"]
+  (line, instead) = each(
+    ("1-4", "1-5"),
+    ("b = source b", ""),
+    ("a = source a\nb = source b", "b = source b\na = source a"),
+  )
+  expect rewritten_steps(earlier, earlier.replace(line, instead)) is some([])
+}

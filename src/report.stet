@@ -31,6 +31,11 @@ pub fn affected_output(script: Script, regions: [Region]) -> Text {
   if rows.is_empty() { "No output is affected.\n\n" } else { layout("affected", rows) }
 }
 
+pub fn changed_script(steps: [Text]) -> Text {
+  if steps.is_empty() { return "The script has changed.\n\n" }
+  "The script has changed: {steps.join(" ")}\n\n"
+}
+
 pub fn changed_sources(patches: Patches) -> Text {
   if patches.is_empty() { return "No source has changed.\n\n" }
   var cells: List<List<Text>> = [["changed", "rectangles"]]

@@ -3,29 +3,50 @@
 import ./affected { Patches }
 import ./compare { difference }
 import ./extent { Extents }
-import ./graph { NodeId }
-import ./pairing { Pair, Reading, Readings }
+import ./graph { Graph, NodeId }
+import ./meaning { Footage }
+import ./pairing { Pair, Reading, Readings, pair_up }
 import ./region { Region, merged }
+import ./script { Script }
 
 // `patches` compares the files that have the same name, and `known` has the pairs compared so far.
 type Revision { before: Extents, after: Extents, patches: read Patches, known: Map<Pair, Region> }
 
-// Returns the region in which each pair of outputs may differ.
+// Returns the region of each of the new script's frames that may differ from the earlier script's
+// frame of the same number. That's all of a frame that the earlier script doesn't have.
 pub fn revised(
-  take before: Extents,
-  take after: Extents,
+  earlier: Script,
+  before: Footage,
+  script: Script,
+  after: Footage,
   patches: Patches,
-  readings: Readings,
-  outputs: [Pair],
 ) -> List<Region> {
-  var revision = Revision { before, after, patches, known: Map() }
-
-  // Nodes come after their inputs, so in this order, pairs do too.
-  for pair in readings.keys().sorted_by(pair => (pair.before, pair.after)) {
-    revision.compare(pair, readings[pair])
+  old_graph = Graph(earlier)
+  graph = Graph(script)
+  var revision = Revision {
+    before: Extents(old_graph, before),
+    after: Extents(graph, after),
+    patches,
+    known: Map(),
   }
 
-  outputs.map(pair => revision.recall(pair.before, pair.after))
+  frames = script.frames.list()
+  outputs = frames
+    .filter(frame => earlier.frames.has(frame))
+    .map(frame => Pair { before: old_graph.output_at(frame), after: graph.output_at(frame) })
+  revision.compare_all(pair_up(earlier, revision.before, script, revision.after, outputs))
+  frames.map(frame => if earlier.frames.has(frame) {
+    revision.recall(old_graph.output_at(frame), graph.output_at(frame)).within(script.canvas)
+  } else {
+    Region.of(script.canvas)
+  })
+}
+
+fn Revision.compare_all(edit self, readings: Readings) {
+  // Nodes come after their inputs, so in this order, pairs do too.
+  for pair in readings.keys().sorted_by(pair => (pair.before, pair.after)) {
+    @compare(pair, readings[pair])
+  }
 }
 
 // Each reading's region has every altered pixel, so only what they all have needs redoing.

@@ -1,12 +1,7 @@
-import ./compare { find_patches }
-import ./graph { Graph }
 import ./image { Image }
-import ./meaning { Footage }
-import ./pairing { pair_up }
 import ./parse { parse }
 import ./pixel { Pixel, clear }
 import ./rect { Rect }
-import ./script { Script }
 
 const width = 12
 
@@ -38,12 +33,8 @@ fn script_of(steps: Str) -> Script {
 
 // Draws the pixels of a frame's row that the edit affects.
 fn affected_row(was: Str, now: Str, frame: Int = 1) -> Text {
-  (earlier, script, footage) = (script_of(was), script_of(now), drawn_files())
-  (old_graph, graph) = (Graph(earlier), Graph(script))
-  (before, after) = (Extents(old_graph, footage), Extents(graph, footage))
-  outputs = [Pair { before: old_graph.output_at(frame), after: graph.output_at(frame) }]
-  readings = pair_up(earlier, before, script, after, outputs)
-  rects = revised(before, after, find_patches(footage, footage), readings, outputs)[0].rects
+  footage = drawn_files()
+  rects = revised(script_of(was), footage, script_of(now), footage, Patches())[frame - 1].rects
   var row = ""
   for x in 0..width {
     row.add(if rects.any(rect => rect.left <= x < rect.right) { "#" } else { "." })

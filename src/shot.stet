@@ -89,7 +89,7 @@ pub fn Shot.affected_output(self, patches: Patches) -> List<Region> {
   // Every output pixel that the change alters is listed, whatever is painted in the patches.
   claim every before: Footage, after: Footage {
     if differ_only_in(before, after, patches) {
-      every at in 0..result.size { alters_only(@script, before, after, at, result[at]) }
+      every at in 0..result.size { alters_only(@script, before, @script, after, at, result[at]) }
     }
   }
 
@@ -97,7 +97,7 @@ pub fn Shot.affected_output(self, patches: Patches) -> List<Region> {
   by_frame = @output_regions(by_node)
   prove every before: Footage, after: Footage, at: Size {
     if differ_only_in(before, after, patches) and at < by_frame.size {
-      alters_only(@script, before, after, at, by_frame[at])
+      alters_only(@script, before, @script, after, at, by_frame[at])
     }
   } by {
     if differ_only_in(before, after, patches) and at < by_frame.size {

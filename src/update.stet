@@ -8,16 +8,19 @@ import ./meaning { Footage, level }
 import ./netpbm
 import ./notation { Frame }
 import ./output { Digest, OutputFolder, Record }
-import ./parse { parse }
+import ./parse { parse, rewritten_steps }
 import ./pixel { Channel }
 import ./plan { Need, Request }
 import ./rect { covers }
 import ./region { Region }
 import ./render { Renderer }
 import ./report
+import ./revision { revised }
+import ./script { Script }
 import ./shot { BadInput, Shot, SourceFiles, decode_sources }
 
-// `stale` and `intact` have an item for each frame, and `before` has the sources in the record.
+// `stale` and `intact` have an item for each frame. `earlier` and `before` are the script and the
+// sources in the record.
 pub type Update {
   shot: read Shot,
   pub readonly explanation: Text,
@@ -25,21 +28,26 @@ pub type Update {
   intact: List<Digest?>,
   sources: SourceFiles,
   footage: Footage,
+  earlier: ProofOnly<Script>,
   before: ProofOnly<Footage>,
 }
   claim @stale.size == @shot.script.frames.count() and @intact.size == @stale.size
+  claim @earlier.canvas == @shot.script.canvas
 
   // A frame that isn't intact is all stale. In the others, the edits alter only stale pixels.
   claim every at in 0..@stale.size {
     if @intact[at] is none {
       @stale[at].rects == [@shot.script.canvas]
     } else {
-      alters_only(@shot.script, @before, @footage, at, @stale[at])
+      alters_only(@earlier, @before, @shot.script, @footage, at, @stale[at])
     }
   }
 
+// A record, with its script and sources read.
+data Rendered { text: Text, script: Script, footage: Footage, digests: List<Digest> }
+
 // What the folder's frames were rendered from, or why that can't be built on.
-type Baseline = recorded(Footage, List<Digest>) | unusable(reason: Text)
+type Baseline = recorded(Rendered) | unusable(reason: Text)
 
 pub fn Update.prepare(shot: Shot, folder: OutputFolder) -> Update {
   // The sources that will be recorded are the ones that are rendered.
@@ -53,8 +61,10 @@ pub fn Update.prepare(shot: Shot, folder: OutputFolder) -> Update {
   claim if succeeds {
     every at in 0..result.intact.size {
       if result.intact[at] is some(digest) {
-        any read_baseline(_, _) returned :recorded(before, digests) {
-          identical(before, result.before) and digests.get(at) == digest
+        any read_baseline(_, _) returned :recorded(past) {
+          past.script == result.earlier
+            and identical(past.footage, result.before)
+            and past.has_digest(shot.script.frames.first + at, digest)
         }
           and any OutputFolder.read_intact(_, frame, checked) returned some(_) {
             frame == shot.script.frames.first + at and checked == digest
@@ -71,16 +81,25 @@ pub fn Update.prepare(shot: Shot, folder: OutputFolder) -> Update {
   match read_baseline(shot, folder) {
     :unusable(reason) => {
       explanation = "{reason}, so everything is rendered.\n\n"
-      Update { shot, explanation, stale, intact, sources, footage, before: proof_only(footage) }
+      Update {
+        shot,
+        explanation,
+        stale,
+        intact,
+        sources,
+        footage,
+        earlier: proof_only(shot.script),
+        before: proof_only(footage),
+      }
     }
-    :recorded(before, digests) => {
-      (patches, regions) = trace_changes(shot, before, footage)
+    :recorded(past) => {
+      (patches, regions) = trace_changes(past.script, past.footage, shot, footage)
       for at, region in regions {
         invariant stale.size == regions.size and intact.size == regions.size
         invariant every i in 0..stale.size {
           if intact[i] is some(digest) {
             stale[i] == regions[i]
-              and digests.get(i) == digest
+              and past.has_digest(shot.script.frames.first + i, digest)
               and any OutputFolder.read_intact(_, frame, checked) returned some(_) {
                 frame == shot.script.frames.first + i and checked == digest
               }
@@ -89,16 +108,37 @@ pub fn Update.prepare(shot: Shot, folder: OutputFolder) -> Update {
           }
         }
 
-        if folder.read_intact(frames[at], digests[at]) is none { continue }
+        digest = past.digests.get(frames[at] - past.script.frames.first) else continue
+        if folder.read_intact(frames[at], digest) is none { continue }
         stale[at] = region
-        intact[at] = digests[at]
+        intact[at] = digest
       }
 
-      explanation =
-        report.changed_sources(patches) + report.lost_frames(intact.count(digest => digest is none))
-      Update { shot, explanation, stale, intact, sources, footage, before: proof_only(before) }
+      explanation = past.describe_changes(shot, footage, patches)
+        + report.lost_frames(intact.count(digest => digest is none))
+      Update {
+        shot,
+        explanation,
+        stale,
+        intact,
+        sources,
+        footage,
+        earlier: proof_only(past.script),
+        before: proof_only(past.footage),
+      }
     }
   }
+}
+
+spec fn Rendered.has_digest(self, frame: Int, digest: Digest) -> Bool {
+  age = frame - @script.frames.first
+  0 <= age < @digests.size and @digests[age] == digest
+}
+
+fn Rendered.describe_changes(self, shot: Shot, after: Footage, take patches: Patches) -> Text {
+  heading = rewritten_steps(@text, shot.text).map(steps => report.changed_script(steps)) else ""
+  patches.retain((file, _) => @footage.has(file) and after.has(file))
+  heading + report.changed_sources(patches)
 }
 
 // If this is cut short, the frames that it has saved no longer match the old record, so the next
@@ -107,11 +147,11 @@ pub fn Update.apply(self, folder: OutputFolder, needs: [Need]) {
   proved require needs == @shot.plan_regions(@stale)
   claim before Renderer.new(_, _, followed) { followed == needs }
 
-  // Each frame that's saved is a full render of the new sources, if those that were read back were
-  // full renders of the recorded ones.
+  // Each frame that's saved is a full render of the new script and sources, if those that were read
+  // back were full renders of the recorded script and sources.
   claim before OutputFolder.save(_, frame, image) {
     if every read_frame(_, read, _) returned kept {
-      is_full_render(kept, @shot.script, @before, read)
+      is_full_render(kept, @earlier, @before, read)
     } {
       is_full_render(image, @shot.script, @footage, frame)
     }
@@ -166,7 +206,7 @@ fn Update.redraw(self, edit image: Image, edit renderer: Renderer, frame: Frame)
   claim identical(renderer.graph, @shot.graph) and identical(renderer.footage, @footage)
 
   // A frame that isn't intact can start as anything of the right size.
-  claim if is_full_render(old image, @shot.script, @before, frame)
+  claim if is_full_render(old image, @earlier, @before, frame)
       or (@intact[frame - @shot.script.frames.first] is none
         and old image.rect == @shot.script.canvas) {
     is_full_render(image, @shot.script, @footage, frame)
@@ -177,23 +217,25 @@ fn Update.redraw(self, edit image: Image, edit renderer: Renderer, frame: Frame)
 }
 
 fn read_baseline(shot: Shot, folder: OutputFolder) -> Baseline {
-  // Only a record of this very script is built on.
-  claim if succeeds and result is :recorded(before, digests) {
-    any OutputFolder.read_record(_) returned some(record) {
-      digests == record.digests
-        and (any parse(text) returned script { text == record.script and script == shot.script })
-        and any decode_sources(files) returned footage {
-          identical(files, record.sources) and identical(footage, before)
-        }
-    }
+  // Only a record of the same size is built on, and with its own script, sources and digests.
+  claim if succeeds and result is :recorded(past) {
+    past.script.canvas == shot.script.canvas
+      and any OutputFolder.read_record(_) returned some(record) {
+        past.digests == record.digests
+          and (any parse(text) returned script { text == record.script and script == past.script })
+          and any decode_sources(files) returned footage {
+            identical(files, record.sources) and identical(footage, past.footage)
+          }
+      }
   }
 
   no_record = Baseline.unusable("The folder has no usable record")
   record = folder.read_record() else return no_record
   script = parse(record.script) catch _ { return no_record }
-  if script != shot.script { return :unusable("The script has changed") }
+  if script.canvas != shot.script.canvas { return :unusable("The script has changed") }
   if record.digests.size != script.frames.list().size { return no_record }
-  :recorded(decode_sources(record.sources) catch _ { return no_record }, record.digests)
+  footage = decode_sources(record.sources) catch _ { return no_record }
+  :recorded(Rendered { text: record.script, script, footage, digests: record.digests })
 }
 
 fn read_frame(folder: OutputFolder, frame: Frame, digest: Digest) -> Image {
@@ -203,14 +245,26 @@ fn read_frame(folder: OutputFolder, frame: Frame, digest: Digest) -> Image {
 }
 
 // Returns the changed patches, and the affected region of each frame.
-fn trace_changes(shot: Shot, before: Footage, after: Footage) -> (Patches, List<Region>) {
+fn trace_changes(
+  earlier: Script,
+  before: Footage,
+  shot: Shot,
+  after: Footage,
+) -> (Patches, List<Region>) {
   claim result.1.size == shot.script.frames.count()
 
-  // However the sources were edited, a pixel that isn't listed is the same as it was.
-  claim every at in 0..result.1.size { alters_only(shot.script, before, after, at, result.1[at]) }
+  // However the script and sources were edited, a pixel that isn't listed is the same as it was.
+  claim every at in 0..result.1.size {
+    alters_only(earlier, before, shot.script, after, at, result.1[at])
+  }
 
   patches = find_patches(before, after)
-  regions = shot.affected_output(patches)
+  regions = if earlier == shot.script {
+    shot.affected_output(patches)
+  } else {
+    revised(earlier, before, shot.script, after, patches)
+  }
+
   (patches, regions)
 }
 
