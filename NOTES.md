@@ -1,7 +1,7 @@
 # Notes
 
 ## Open questions about the spec
-None.
+- **Which edits were made, when several at once could be explained in more than one way?** `update` only has the two scripts. It tries a few explanations, and redoes just the pixels that all of them reach. If one stack has a source renamed or retimed and a look-alike element added or removed, it can miss the real one, and then redoes those elements' extents where a patch would have done. The frames are right either way.
 
 ## Rules that must always hold
 1. A region that I ask for matches the same region of a full render, pixel for pixel.
@@ -35,7 +35,7 @@ None.
 - After any other edit to the script, `update` redoes only what the edit reaches. It matches frames by number, and compares them by what they're made of, and never by the names of steps.
 - The script has changed if the words of its lines have, so `by +1,0` for `by 1,0` is named as a change, though it affects nothing. Nor does a shift by 0,0 or a blur by 0.
 - When the script has changed, a file's patches only count within its old and new extents, and a matte's only within the extent of what it masks. So a repaint may affect less than it would alone.
-- Layers that are only grouped differently can round differently, so that affects the extents of enough of them to leave the rest grouped as they were. Of two neighbors that swap places, only the smaller is redone.
+- Layers that are only grouped differently can round differently, so that counts as reordering them. A reordering may affect less than the extents of the elements that changed places, where they don't overlap.
 - A patch that `update` finds is the box around changed pixels that touch. Past 32 in one file, the two are joined that add the fewest pixels, or any two that add at most 8.
 - Boxes are then halved and trimmed to follow a thin stroke, up to 64 patches a file. A box is left whole unless cutting it finely would save a quarter of it and over 8 pixels, and all are left whole unless the cuts save an eighth of their total. So a lone solid rectangle is one patch, and so is dense grain.
 - Runs that share an output folder wait their turn, and render the script and sources as they are when it comes. So a run that's refused for a bad option or source may leave a new, empty folder.

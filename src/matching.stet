@@ -48,16 +48,29 @@ pub fn Looks.guesses(self, before: Stack, after: Stack) -> List<List<Match>> {
 
   // The elements that weren't edited stayed, and others came and went around them.
   alike = @take_alike(edit was, edit now)
-  similar = @take_similar(edit was, edit now)
-  guesses.push_unique(lined_up(before, after, @stillest_first(alike) + similar))
+  similar = @closest_matches(was, now)
+  for others in [
+    similar,
+    @first_matches(was, now),
+    @first_matches(was.reversed(), now.reversed()),
+  ] {
+    guesses.push_unique(lined_up(before, after, @stillest_first(alike) + others))
+  }
 
   // Those that weren't edited were reordered, around ones that were.
-  guesses.push_unique(lined_up(before, after, @stillest_first(alike + similar)))
+  candidates = @stillest_first(alike + similar)
+  stayed = lined_up(before, after, candidates)
+  moved = Set.of(candidates).difference(Set.of(stayed)).keys()
+  guesses.push_unique(stayed)
+
+  // Those that seem to have moved stayed, and the others passed them.
+  guesses.push_unique(lined_up(before, after, moved + stayed))
   guesses
 }
 
+// The longer list's last elements are left over.
 fn in_order(was: [Element], now: [Element]) -> List<Match> {
-  List.filled_by(was.size, at => Match { before: was[at], after: now[at] })
+  List.filled_by(min(was.size, now.size), at => Match { before: was[at], after: now[at] })
 }
 
 // Takes out the elements whose makeup both stacks have equally often.
@@ -76,8 +89,19 @@ fn Looks.take_alike(self, edit was: List<Element>, edit now: List<Element>) -> L
   matches
 }
 
+// Matches each old element with the first new one that does the same thing and is still free.
+fn Looks.first_matches(self, was: [Element], now: [Element]) -> List<Match> {
+  by_action = now.group_by(element => @after[element.node].action)
+  var matches = List<Match>()
+  for action, earlier in was.group_by(element => @before[element.node].action) {
+    if by_action.get(action) is some(later) { matches.append(in_order(earlier, later)) }
+  }
+
+  matches
+}
+
 // Keeps taking out two elements that are each the other's closest.
-fn Looks.take_similar(self, edit was: List<Element>, edit now: List<Element>) -> List<Match> {
+fn Looks.closest_matches(self, take was: List<Element>, take now: List<Element>) -> List<Match> {
   var matches = List<Match>(), at = 0
   while not was.is_empty() {
     partner = now.find_max_by(other => @closeness(was[at], other)) else break

@@ -1,7 +1,9 @@
 import ./image { Image }
+import ./model { places }
 import ./parse { parse }
 import ./pixel { Pixel, clear }
 import ./rect { Rect }
+import ./rewrites { Rewrite }
 
 const width = 12
 
@@ -12,6 +14,7 @@ const files = [
   ("dog", ".dd........."),
   ("cat", "....ccc....."),
   ("cat2", "....ccc....c"),
+  ("smoke", "......ssssss"),
   ("owl", "........o..."),
   ("walk1", "ww.w........"),
   ("walk2", "wx.w........"),
@@ -114,10 +117,14 @@ test "an element that's added, removed or replaced affects its extents, anywhere
   expect restacked("owl cat plate", "cat owl cat plate") == "....###....."
 }
 
-test "reordering affects just elements that changed places" {
-  expect restacked("cat dog owl plate", "dog owl cat plate") == "....###....."
-  expect restacked("dog owl cat plate", "cat owl dog plate") == ".##.###....."
+test "reordering affects at most the elements that changed places" {
+  expect restacked("cat smoke owl plate", "smoke owl cat plate") == "......#....."
   expect restacked("dog plate", "plate dog") == ".##........."
+  expect restacked("dog plate owl", "owl plate dog") == ".##.....#..."
+  expect affected_row(
+    "a = layer dog over smoke; b = layer a over plate; c = layer cat over b",
+    "a = layer cat over smoke; b = layer a over plate; c = layer dog over b",
+  ) == ".##.###....."
 }
 
 test "a new take is recognized beside other edits to its stack" {
@@ -140,4 +147,17 @@ test "a group that's doubled again and again is compared once" {
   was = "s0 = source plate; {doubled}"
   expect affected_row(was, "{was}; top = layer owl over s60") == "........#..."
   expect affected_row(was, "s0 = layer owl over plate2; {doubled}") == "........#.#."
+}
+
+test "a new take is told from an added cel, even one whose box is more like the old take's" {
+  expect restacked("cat2 plate", each("cat smoke plate", "smoke cat plate")) == "......######"
+}
+
+test "one or two drawn edits affect no more than the ticket allows" {
+  rewrite = Rewrite(u64(each(0..300)), edits: each(1, 2))
+  (was, now) = rewrite.texts()
+  for at, region in revised(parse(was), rewrite.footage, parse(now), rewrite.footage, Patches()) {
+    listed = Set.of(region.rects.flat_map(rect => places(rect)))
+    expect listed.is_empty() or rewrite.allowed(at + 1).has_all(listed)
+  }
 }
