@@ -47,3 +47,10 @@ awk 'BEGIN {
   for (i = 1; i <= 100000; i++) print "s" i " = layer s" i - 1 " over s" i - 1
 }' > shot/deep.comp
 test "$("$PROGRAM" render shot/deep.comp | tail -n 1)" = '100 114 97'
+
+# An edit at the very bottom is followed all the way up.
+"$PROGRAM" render shot/deep.comp --out deep
+sed -i 's/hero1.ppm/plate.ppm/' shot/deep.comp
+"$PROGRAM" update shot/deep.comp --out deep > listing
+test "$(head -n 1 listing)" = 'The script has changed: s0'
+test "$(tail -c 3 deep/0001.ppm)" = 'a b'
