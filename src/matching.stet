@@ -143,15 +143,24 @@ fn Looks.stillest_first(self, matches: [Match]) -> List<Match> {
 // Returns each candidate that lines up with those that were kept ahead of it, from the top down.
 // Nearly all do, so it tries them together, and only halves a batch that fails.
 fn lined_up(before: Stack, after: Stack, candidates: [Match]) -> List<Match> {
-  var kept = List<Match>(), batches: List<[Match]> = [candidates]
-  while batches.pop() is some(batch) {
-    if line_up(before, after, (copy kept) + batch) is not none {
-      kept.extend(batch)
+  var kept = List<Match>(), batches: List<List<Match>> = [candidates]
+  while batches.pop() is some(untried) {
+    batch = untried.filter(found => is_in_order(found, kept))
+    if batch.is_empty() { continue }
+    together = (copy kept + batch).sorted_by(found => found.before.part)
+    if line_up(before, after, together) is not none {
+      kept = together
     } else if batch.size > 1 {
       batches.push(batch[batch.size / 2..])
       batches.push(batch[..batch.size / 2])
     }
   }
 
-  kept.sorted_by(found => found.before.part)
+  kept
+}
+
+// Whether as many of the kept elements are above this one in both stacks.
+fn is_in_order(found: Match, kept: [Match]) -> Bool {
+  kept.partition_point(other => other.before.part < found.before.part)
+    == kept.partition_point(other => other.after.part < found.after.part)
 }

@@ -24,8 +24,10 @@ pub fn Rect.contains(self, inner: Rect) -> Bool {
   @left <= inner.left and inner.right <= @right and @top <= inner.top and inner.bottom <= @bottom
 }
 
+// Scans of many rectangles are quicker with this form, whose first test nearly always fails.
 pub fn Rect.overlaps(self, other: Rect) -> Bool {
-  @left < other.right and other.left < @right and @top < other.bottom and other.top < @bottom
+  max(@left, other.left) < min(@right, other.right)
+    and max(@top, other.top) < min(@bottom, other.bottom)
 }
 
 pub fn Rect.moved(self, dx: Int, dy: Int) -> Rect {
