@@ -64,6 +64,10 @@ pub fn difference(before: Image, after: Image) -> Region {
 
 // Returns the box around the pixels that aren't clear, if there are any.
 pub fn painted_box(image: Image) -> Rect? {
+  claim every channel: Channel, x: Int, y: Int {
+    (result is some(box) and box.has(x, y)) or image.level(channel, x, y) == 0
+  }
+
   without_margins(image.rect, Image.blank(Rect.sized(1, 1)), image)
 }
 

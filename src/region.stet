@@ -59,19 +59,28 @@ pub fn Region.union(self, other: Region) -> Region {
   claim every x: Int, y: Int { result.has(x, y) == (@has(x, y) or other.has(x, y)) }
 
   var both = self
-  for at, rect in other.rects {
+  both.add_all(other.rects)
+  both
+}
+
+fn Region.add_all(edit self, rects: [Rect]) {
+  claim every x: Int, y: Int { @has(x, y) == ((old self).has(x, y) or covers(rects, x, y)) }
+
+  for at, rect in rects {
     invariant every x: Int, y: Int {
-      both.has(x, y) == (@has(x, y) or covers(other.rects[..at], x, y))
+      @has(x, y) == ((old self).has(x, y) or covers(rects[..at], x, y))
     }
 
-    both.add(rect)
+    @add(rect)
   }
-
-  both
 }
 
 // A union that takes little time if either region has few rectangles.
 pub fn merged(one: Region, other: Region) -> Region {
+  claim every p: Point {
+    result.has(p.x, p.y) == (one.has(p.x, p.y) or other.has(p.x, p.y))
+  }
+
   if one.rects.size >= other.rects.size { one.union(other) } else { other.union(one) }
 }
 
@@ -106,10 +115,16 @@ pub fn Region.within(self, bounds: Rect) -> Region {
 }
 
 pub fn Region.intersection(self, other: Region) -> Region {
+  claim every x: Int, y: Int { result.has(x, y) == (@has(x, y) and other.has(x, y)) }
+
   var both = Region()
-  for rect in @rects {
+  for at, rect in @rects {
+    invariant every x: Int, y: Int {
+      both.has(x, y) == (covers(@rects[..at], x, y) and other.has(x, y))
+    }
+
     // A rectangle that's all in the other region stays in one piece, to keep listings short.
-    for part in uncovered(rect, uncovered(rect, other.rects)) { both.add(part) }
+    both.add_all(uncovered(rect, uncovered(rect, other.rects)))
   }
 
   both
