@@ -36,6 +36,8 @@ pub spec fn is_clear_outside(nodes: [Node], footage: Footage, id: Int, region: R
 }
 
 pub fn Extents.new(graph: Graph, footage: Footage) -> Extents {
+  claim identical(result.graph, graph) and identical(result.footage, footage)
+
   var boxes = Map<Text, Rect>()
   for file, image in footage {
     invariant every done: Text {
