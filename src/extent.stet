@@ -1,7 +1,6 @@
 // Where each picture can show anything. Everywhere else, it's clear.
 part lemmas/extent
 
-import ./blur { box_mean }
 import ./compare { painted_box }
 import ./graph { Graph, Node, NodeId }
 import ./meaning { Footage, block_sum, level, source_level, strip_sum }

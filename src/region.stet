@@ -66,13 +66,7 @@ pub fn Region.union(self, other: Region) -> Region {
 fn Region.add_all(edit self, rects: [Rect]) {
   claim every x: Int, y: Int { @has(x, y) == ((old self).has(x, y) or covers(rects, x, y)) }
 
-  for at, rect in rects {
-    invariant every x: Int, y: Int {
-      @has(x, y) == ((old self).has(x, y) or covers(rects[..at], x, y))
-    }
-
-    @add(rect)
-  }
+  for rect in rects { @add(rect) }
 }
 
 // A union that takes little time if either region has few rectangles.

@@ -97,7 +97,6 @@ fn Revision.compare(edit self, pair: Pair, readings: [Reading]) {
 
   var common: Region? = none
   for reading in readings {
-    invariant @has_same_shots(old self)
     invariant if common is some(so_far) { agree_outside(@before, @after, pair, so_far) }
 
     region = @read_as(pair, reading)

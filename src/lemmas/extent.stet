@@ -41,25 +41,6 @@ proof fn block_is_clear(
 
   if width > 0 {
     block_is_clear(nodes, footage, id, channel, left, top, width - 1, height)
-    strip_is_clear(nodes, footage, id, channel, left + width - 1, top, height)
-  }
-}
-
-proof fn strip_is_clear(
-  nodes: [Node],
-  footage: Footage,
-  id: Size,
-  channel: Channel,
-  x: Int,
-  top: Int,
-  height: Int,
-) {
-  require every y in top..top + height { level(nodes, footage, id, channel, x, y) == 0 }
-  decreases height
-  claim strip_sum(nodes, footage, id, channel, x, top, height) == 0
-
-  if height > 0 {
-    strip_is_clear(nodes, footage, id, channel, x, top, height - 1)
   }
 }
 
@@ -86,11 +67,6 @@ proof fn level_is_in_range(
       :blur(input, radius) => {
         side = 2 * radius + 1
         block_is_in_range(nodes, footage, input, channel, x - radius, y - radius, side, side)
-        mean_is_in_range(
-          block_sum(nodes, footage, input, channel, x - radius, y - radius, side, side),
-          block_sum(nodes, footage, input, :alpha, x - radius, y - radius, side, side),
-          radius,
-        )
       }
       :mask(input, matte) => {
         level_is_in_range(nodes, footage, input, channel, x, y)
@@ -104,11 +80,6 @@ proof fn level_is_in_range(
       }
     }
   }
-}
-
-proof fn mean_is_in_range(color: Int, alpha: Int, radius: Size) {
-  require 0 <= color <= alpha <= 255 * (2 * radius + 1) * (2 * radius + 1)
-  claim 0 <= box_mean(color, radius) <= box_mean(alpha, radius) <= 255
 }
 
 proof fn block_is_in_range(
