@@ -1,6 +1,6 @@
 # Only the Pixels Needed
 
-`pixels` renders a compositing script backward from the frames and the rectangle that you ask for, and computes only what those need. When a source changes, it lists the output regions affected, and repaints just those.
+`pixels` renders a compositing script backward from the frames and the rectangle that you ask for, and computes only what those need. When a source or the script changes, it lists the output regions affected, and repaints just those.
 
 ## Try it
 Build it with `stet build -o tmp/pixels`, and then:
@@ -67,20 +67,40 @@ Sources are PGM or PPM files, plain or binary, or PAM files, which can have alph
 
 One blank ends the header of a binary PGM or PPM. If that's a CR and an LF follows, the LF counts as the first byte of the samples, and the file is refused if it has anything after its last sample, since it could then be read in two ways. So end such a header with LF alone.
 
+## Editing the script
+`update` also compares the script with the recorded one, and begins by naming each step whose line is new:
+
+    The script has changed: flying final
+
+Frames are matched by number and compared by what they're made of, so renaming steps, reordering lines and editing unused steps affect nothing. A step's *extent* is where it can show anything. A source's is the box around its pixels that aren't clear. A shift moves that, a blur grows it, a mask keeps that of what it masks, and a layer has both of its inputs'.
+
+| Edit | The most that it affects |
+|-|-|
+| Changing, inserting or removing a shift, blur or mask | That picture's old and new extents, at the frames where it differs |
+| Editing the steps that make a matte | The same, but only within the extent of what it masks |
+| Adding, removing, replacing or reordering layered elements | Those elements' old and new extents |
+| Naming another file in a source | The patches in which the two files differ. The old file may be gone |
+| Changing, inserting or removing a hold | The patches in which the two drawings differ, or the extents of what now stands elsewhere |
+| Changing `frames` | All of each new frame, and whatever a new first frame moves |
+| Changing `size` | Everything |
+
+Several edits at once, repainted sources included, are one update. NOTES.md has a rare case in which they affect more together than they would apart.
+
 ## What's proved, and what's tested
 [src/full_render.stet](src/full_render.stet) defines each pixel of each frame, straight from the script's steps. The proofs start from a script, options and images that have been read, and stop at the images and regions that are handed over to be saved or printed.
 
 These are proved for any script and any images:
 - Each image that `render` saves or prints is the chosen rectangle of its frame's full render, pixel for pixel, whatever is in the files that it didn't need.
-- Every output pixel that a change alters lies in its frame's affected region, whether the patches were given or found by comparing the sources.
+- Every output pixel that a change alters lies in its frame's affected region, whether the patches were given or found by comparing the sources. That holds for any edit to the script too, however `update` matches its steps with the old ones.
 - Every frame of a hold is the very picture that's held. The steps after a held frame or a still are shared among frames too, as long as they don't move. No command computes a pixel of any picture twice.
 - A pixel is planned if, and only if, it's requested, or is stale in an update, or a planned pixel is made from it. Only planned rectangles are computed. `render` loads only the files that they need, while `update` loads all that a full render needs, to compare them.
-- An update saves every frame that has a stale pixel before it saves its record. It builds on a frame only if the record is of the same script and has that frame's digest. Each frame that it saves or leaves is then a full render of the new sources, **provided that** a file with the recorded digest reads back as a render of the recorded sources.
+- An update saves every frame that has a stale pixel before it saves its record. It builds on a frame only if the record is of the same size and has the digest of the frame with that number. Each frame that it saves or leaves is then a full render of the new script and sources, **provided that** a file with the recorded digest reads back as a render of the recorded script and sources.
 - A record is given the sources that were rendered, and the digest of each whole frame.
 - A dry run saves no file, and no command removes one. An output folder is only accepted once the system has said that each source lies outside it, and so does the place that was found at the end of its links.
 
 These are checked as it runs:
 - That a render has the pixels that it's about to read, and hasn't dropped them early, on every read.
+- That each match between an old step and a new one fits what those steps do, before it's relied on.
 - That the record matches its checksum, and each frame its digest. Both are 64-bit hashes, which catch damage and not forgery.
 - That no frame in the output folder is a symbolic link, when a run's turn starts.
 - That all writes stay inside the `--out` folder.
@@ -92,11 +112,14 @@ The rest is only tested:
 - Finding and listing the frames in the output folder that aren't in the shot.
 - That a release which changes the pixels refuses older records. Its author has to raise `pixels_version`, and a test of one sample shot fails until they do.
 - That the patches which `update` finds are small, and number at most 64. The proof only says that they miss no change.
+- That an edit to the script affects no more than the table above says, that a frame which no edit reaches isn't saved again, and which steps are named as changed. The proof only says that no altered pixel is missed.
 - That each command passes these parts the right values, where the list above doesn't say so, and that `render` leaves out no frame.
 - That an update leaves what a fresh render would, even after a kill, a power cut or a failing disk, or beside another run, and that a slower run can't undo it.
 
-All four commands are run on random shots and compared with a slow model, which decides for itself which frames share a picture. The printed tables are read back, and have to hold every altered pixel and just the work that's needed. The edits include paint, alpha alone and a new size.
+All four commands are run on random shots and compared with a slow model, which decides for itself which frames share a picture. The printed tables are read back, and have to hold every altered pixel and just the work that's needed. The edits include paint, alpha alone, a source's size and the script's steps. A second model makes one or two edits to a random script, and works out the most that they may affect.
 
 A nine-step shot of 48 frames at 1920x1080 renders in about 3 seconds and 120 MB. Planning takes about a second for 2,000 frames of crossing pans, and grows with the square of the length when a pan is diagonal.
 
 The percentages count pixels, and not time. Painting a wire out of 24 HD frames takes about half the time of a full render, since each frame is still read and saved whole. Each patch has a cost of its own, so that update can take longer than a full render: about twice as long under a blur by 200, and longer too in a shot of 100 frames or more whose pans cross.
+
+In a 320x180 shot of 100 frames with 100 small moving layers, a full render takes 2.5 seconds, and an update takes 0.15 after one layer is nudged, added or removed. But an edit that moves all 100 leaves hundreds of rectangles in each frame, and its update takes 20 seconds, or a minute if they share one source step. `render` is quicker then.
