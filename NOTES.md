@@ -1,7 +1,7 @@
 # Notes
 
 ## Open questions about the spec
-- **Which edits were made, when several at once could be explained in more than one way?** `update` only has the two scripts. It tries a few explanations, and redoes just the pixels that all of them reach. If one stack has a source renamed or retimed and a look-alike element added or removed, it can miss the real one, and then redoes those elements' extents where a patch would have done. The frames are right either way.
+None.
 
 ## Rules that must always hold
 1. A region that I ask for matches the same region of a full render, pixel for pixel.
@@ -11,6 +11,8 @@
 5. After an update, the shot's frames are exactly what a fresh render would give, even if an earlier run, with this script or another, was cut short.
 6. My source files are never written to or created, and no file is ever removed.
 7. An intact frame that my edits don't reach is neither computed nor saved again.
+8. The pixels that I get for a step are exactly those of a script that ends with it.
+9. Naming the last step is the same as leaving `--step` out.
 
 ## Other rules
 - Sources are Netpbm files, and a shot's sources have to fit in memory together.
@@ -29,13 +31,15 @@
 - An output folder is refused if one of the shot's frames there is a symbolic link. Hard links are fine, and so are links under other names.
 - A saved region has its rectangle in its name, as in 0004.2x1+2+1.ppm. `update` leaves those alone.
 - The warning about frames that aren't in the shot goes by name alone, so it counts a link or a folder named 0009.ppm, but not 9.ppm, 00009.ppm, 1000000.ppm or a saved region. It goes by the script's `frames` line, whatever `--frames` says, and a run that fails doesn't give it.
-- Only a render of the whole shot, or an update, writes render.record.
+- Only a render of the whole shot at its last step, or an update, writes render.record. A render of an earlier step leaves the record as it was, so `update` counts the frames that it changed as altered.
+- With `--step`, the output folder still can't hold any of the script's sources, even one whose line is below that step.
 - render.record ends with a checksum. One that fails it isn't usable, and nor is one from a release that renders any pixel differently. That guards against damage and hand edits, and not against someone who forges the checksum too.
 - `update` renders everything if there's no usable record, or if the script has a new `size`. It renders a frame whole if that's missing or was altered, so retouching an output frame doesn't last. A frame that the record doesn't have counts as missing, even if an earlier render left its file there.
 - After any other edit to the script, `update` redoes only what the edit reaches. It matches frames by number, and compares them by what they're made of, and never by the names of steps.
+- Where several edits at once can be explained in more than one way, `update` may redo the old and new extents of the elements concerned. It tries a few explanations, and redoes just the pixels that all of them reach.
 - The script has changed if the words of its lines have, so `by +1,0` for `by 1,0` is named as a change, though it affects nothing. Nor does a shift by 0,0 or a blur by 0.
 - When the script has changed, a file's patches only count within its old and new extents, and a matte's only within the extent of what it masks. So a repaint may affect less than it would alone.
 - Layers that are only grouped differently can round differently, so that counts as reordering them. A reordering may affect less than the extents of the elements that changed places, where they don't overlap.
 - A patch that `update` finds is the box around changed pixels that touch. Past 32 in one file, the two are joined that add the fewest pixels, or any two that add at most 8.
 - Boxes are then halved and trimmed to follow a thin stroke, up to 64 patches a file. A box is left whole unless cutting it finely would save a quarter of it and over 8 pixels, and all are left whole unless the cuts save an eighth of their total. So a lone solid rectangle is one patch, and so is dense grain.
-- Runs that share an output folder wait their turn, and render the script and sources as they are when it comes. So a run that's refused for a bad option or source may leave a new, empty folder.
+- Runs that share an output folder wait their turn, and render the script and sources as they are when it comes. So a run that's refused for a bad option or source may leave a new, empty folder. The name after `--step` is checked before the wait too, so a wrong one leaves none.

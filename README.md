@@ -84,7 +84,7 @@ Frames are matched by number and compared by what they're made of, so renaming s
 | Changing `frames` | All of each new frame, and whatever a new first frame moves |
 | Changing `size` | Everything |
 
-Several edits at once, repainted sources included, are one update. NOTES.md has a rare case in which they affect more together than they would apart.
+Several edits at once, repainted sources included, are one update. Where they can be explained in more than one way, it may redo as much as the old and new extents of the elements concerned, even if the table allows only a patch for each edit alone. That can happen if one stack of layers has a source renamed or retimed, and a look-alike element added or removed. The frames are right either way.
 
 ## What's proved, and what's tested
 [src/full_render.stet](src/full_render.stet) defines each pixel of each frame, straight from the script's steps. The proofs start from a script, options and images that have been read, and stop at the images and regions that are handed over to be saved or printed.
