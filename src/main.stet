@@ -12,7 +12,7 @@ import ./plan { Need }
 import ./rect { Rect }
 import ./render { Renderer }
 import ./report
-import ./script { Script, file_at }
+import ./script { Script, StepId, file_at }
 import ./shot { BadInput, Shot, decode_sources }
 import ./update { Update }
 
@@ -24,6 +24,7 @@ type Command =
   | update(script: cli.File, UpdateOptions)  // redo just what edits to the script or sources reach
 
 data PlanOptions {
+  step: Text?,    // take this step as the output, and not the last
   frames: Text?,  // only these frames, such as 7 or 7-12
   region: Text?,  // only this rectangle, such as 16x8+40+10
 }
@@ -53,7 +54,7 @@ RenderOptions is cli.Cli {
 }
 
 PlanOptions is cli.Cli {
-  frames as "--frames FIRST-LAST", region as "--region WxH+X+Y"
+  step as "--step NAME", frames as "--frames FIRST-LAST", region as "--region WxH+X+Y"
 }
 
 // An option that's malformed, or doesn't suit the script.
@@ -101,7 +102,9 @@ fn wait_for_turn(script: cli.File, out: cli.File, is_dry_run: Bool = false) -> i
   if is_dry_run { folder.lock_to_read() } else { some(folder.lock()) }
 }
 
-fn print_plan(shot: Shot, options: PlanOptions) {
+fn print_plan(whole: Shot, options: PlanOptions) {
+  shortened = cut_at_step(whole, options.step)
+  shot = shortened else whole
   needs =
     shot.plan(chosen_frames(shot.script, options.frames), chosen_rect(shot.script, options.region))
   print_work(shot, needs)
@@ -221,6 +224,18 @@ fn print_affected(shot: Shot, source: Str, options: AffectedOptions) {
 fn print_work(shot: Shot, needs: [Need]) {
   io.write_stdout(report.work(shot.script, shot.graph, needs))
   Console.print("This takes {report.summary(needs, shot.full_plan())}.")
+}
+
+// Returns the shot as far as the chosen step, or none if that's the last, and so nothing is cut.
+fn cut_at_step(whole: Shot, option: Str?) -> Shot? {
+  step = chosen_step(whole.script, option)
+  if step == whole.script.steps.size - 1 { none } else { whole.ending_with(step) }
+}
+
+fn chosen_step(script: Script, option: Str?) -> StepId {
+  name = option else return script.steps.size - 1
+  script.steps.find_where(step => step.name == name)
+    else fail BadOption { message: "the script has no step named {name}" }
 }
 
 fn chosen_frames(script: Script, option: Str?) -> Frames {

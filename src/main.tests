@@ -1113,3 +1113,64 @@ test "after a run with another script is cut short, an update gives fresh frames
     expect_fresh_frames()
   })
 }
+
+const glow_script = """
+  size 6x2
+  frames 1-4
+  cels = source cel/#.pgm
+  held = hold cels frames 1-4 every 2
+  bird = shift held by 1,0
+  glow = blur bird by 1
+  matte = source matte.pgm
+  window = shift matte by 0,0 moving 1,0
+  spare = shift glow by 2,1
+  seen = mask glow by window
+  sky = source sky.pgm
+  final = layer seen over sky
+  """
+
+fn with_glow_script(scene: fn()) {
+  scenarios.run(main, autostart: false, files: [("s.comp", glow_script)], scene)
+}
+
+test "plan --step lists and counts the work for just that step" with scenarios {
+  with_glow_script(() => {
+    expect run_command("plan s.comp --step glow --frames 2-4 --region 2x1+1+0") == printed("""
+      step  frames  rectangles
+      glow  1, 3    2x1+1+0
+      bird  1, 3    4x3+0-1
+      cels  1, 3    4x3-1-1
+
+      This takes 52 of the 152 pixels that a full render computes (34.2%).
+      """)
+  })
+}
+
+test "a step's plan is that of a script that ends with it" (
+  shot: model.Shot,
+  step: model.Step,
+  part: Part,
+) with scenarios {
+  with_drawn_shot(shot, () => {
+    write_file("shot/cut.comp", shot.text_up_to(step))
+    result = run_command("plan shot/a.comp --step s{step} {part.options()}")
+    expect result.exit_code == 0
+    expect result == run_command("plan shot/cut.comp {part.options()}")
+  })
+}
+
+test "a name that isn't a step is a wrong option" with scenarios {
+  with_glow_script(() => {
+    name = each("halo", "Glow", "glo", "size", "sky.pgm", "3")
+    expect run_command("plan s.comp --step {name}")
+      == refused(2, "the script has no step named {name}")
+  })
+}
+
+test "a malformed line below the chosen step is still refused" with scenarios {
+  with_glow_script(() => {
+    rewrite("over sky", "under sky")
+    expect run_command("plan s.comp --step glow")
+      == refused(1, "s.comp:12: expected: NAME = layer TOP over BOTTOM")
+  })
+}

@@ -25,6 +25,8 @@ pub type Move =
   | freeze(Frame, Frame)
   | stutter(Frame, Frame, Length)
 
+pub type Step = Int where 0 <= it <= 6
+
 // Steps 0 and 1 are a still and a sequence, and the moves follow them.
 pub data Shot { moves: [Move; 5], seed: u8 }
 
@@ -49,6 +51,9 @@ pub fn Shot.text(self) -> Text {
 
   text
 }
+
+// The script as a user would cut it off by hand.
+pub fn Shot.text_up_to(self, step: Step) -> Text { @text().cut_text("s{step + 1} = ").0 }
 
 pub fn noise(rect: Rect, seed: Int) -> Image {
   var rng = random.new(u64(seed)), rows = List<List<Pixel>>()

@@ -12,7 +12,7 @@ import ./parse { parse }
 import ./plan { Need, Request, asks_for, is_read, plan }
 import ./rect { Rect }
 import ./region { Region }
-import ./script { Script, file_at, known_file_at }
+import ./script { Script, StepId, file_at, known_file_at }
 
 // Something that's wrong in one of the user's files.
 pub data BadInput { message: Text }
@@ -32,6 +32,12 @@ pub fn Shot.open(path: Path, name: Str, folder: Path) -> Shot {
   text = io.read_text(path)
   script = parse(text) catch e { fail BadInput { message: "{name}:{e.line}: {e.message}" } }
   Shot { text, script, graph: Graph(script), folder }
+}
+
+// The same shot without the steps below this one. Its `text` is still the whole file's.
+pub fn Shot.ending_with(self, step: StepId) -> Shot {
+  script = Script { ..@script, steps: @script.steps[..step + 1] }
+  Shot { text: @text, script, graph: Graph(script), folder: @folder }
 }
 
 // The node that has the output at a frame.
