@@ -19,7 +19,7 @@ import ./update { Update }
 // Renders a compositing script, and computes only the pixels that are needed.
 type Command =
   | plan(script: cli.File, PlanOptions)  // list the frames and rectangles that each step needs
-  | render(script: cli.File, RenderOptions)  // render the shot, or a part of it
+  | render(script: cli.File, RenderOptions)  // render the shot or any --step, whole or in part
   | affected(script: cli.File, source: Text, AffectedOptions)  // list what a patch would affect
   | update(script: cli.File, UpdateOptions)  // redo just what edits to the script or sources reach
 
@@ -30,6 +30,7 @@ data PlanOptions {
 }
 
 data RenderOptions {
+  step: Text?,     // take this step as the output, and not the last
   frames: Text?,   // only these frames, such as 7 or 7-12
   region: Text?,   // only this rectangle, such as 16x8+40+10
   out: cli.File?,  // save the frames in this folder, and don't print their pixels
@@ -50,7 +51,10 @@ UpdateOptions is cli.Cli { out as "--out FOLDER" }
 AffectedOptions is cli.Cli { patch as "--patch WxH+X+Y", frames as "--frames FIRST-LAST" }
 
 RenderOptions is cli.Cli {
-  frames as "--frames FIRST-LAST", region as "--region WxH+X+Y", out as "--out FOLDER"
+  step as "--step NAME",
+  frames as "--frames FIRST-LAST",
+  region as "--region WxH+X+Y",
+  out as "--out FOLDER"
 }
 
 PlanOptions is cli.Cli {
@@ -83,8 +87,10 @@ fn run(command: Command) {
   match command {
     :plan(script, options) => print_plan(open(script), options)
     :render(script, options) => {
-      _lock = if options.out is some(out) { wait_for_turn(script, out) } else { none }
-      render_frames(open(script), options)
+      _lock = if options.out is some(out) { wait_for_turn(script, out, options.step) } else { none }
+      whole = open(script)
+      shortened = cut_at_step(whole, options.step)
+      render_frames(shortened else whole, whole, options)
     }
     :affected(script, source, options) => print_affected(open(script), source, options)
     :update(script, options) => update_frames(script, options)
@@ -96,9 +102,16 @@ fn open(script: cli.File) -> Shot {
 }
 
 // Files may be edited during the wait, so callers open the shot again afterward. It's only opened
-// here so that a bad script or folder is refused at once, and no folder is made for it.
-fn wait_for_turn(script: cli.File, out: cli.File, is_dry_run: Bool = false) -> io.Lock? {
-  folder = OutputFolder.open(out.path(), open(script))
+// here so that a bad script, step or folder is refused at once, and no folder is made for it.
+fn wait_for_turn(
+  script: cli.File,
+  out: cli.File,
+  step: Str? = none,
+  is_dry_run: Bool = false,
+) -> io.Lock? {
+  shot = open(script)
+  _ = chosen_step(shot.script, step)
+  folder = OutputFolder.open(out.path(), shot)
   if is_dry_run { folder.lock_to_read() } else { some(folder.lock()) }
 }
 
@@ -110,7 +123,8 @@ fn print_plan(whole: Shot, options: PlanOptions) {
   print_work(shot, needs)
 }
 
-fn render_frames(shot: Shot, options: RenderOptions) {
+// `shot` is `whole` as far as the chosen step.
+fn render_frames(shot: Shot, whole: Shot, options: RenderOptions) {
   // Whatever is saved or printed matches the same region of a full render of its frame.
   claim before OutputFolder.save(_, frame, image) { is_as_requested(image, shot.script, frame) }
   claim before netpbm.encode_plain(image, _) {
@@ -147,7 +161,8 @@ fn render_frames(shot: Shot, options: RenderOptions) {
   footage = decode_sources(sources)
   var renderer = Renderer(shot.graph, footage, needs), leftovers = List<Frame>()
   if options.out is some(out) {
-    folder = OutputFolder.open(out.path(), shot)
+    // The sources below the chosen step mustn't be overwritten either.
+    folder = OutputFolder.open(out.path(), whole)
     var digests = List<Digest>()
     for at, frame in frames.list() {
       invariant identical(renderer.graph, shot.graph) and identical(renderer.footage, footage)
@@ -160,7 +175,8 @@ fn render_frames(shot: Shot, options: RenderOptions) {
       digests.push(folder.save(frame, renderer.render(shot.request(frame, rect))))
     }
 
-    if frames == shot.script.frames and rect == shot.script.canvas {
+    // With a record, an update would take an earlier step's frames for the script's output.
+    if shot.script == whole.script and frames == shot.script.frames and rect == shot.script.canvas {
       folder.save_record(Record { script: shot.text, sources, digests })
     }
 
@@ -189,7 +205,7 @@ spec fn is_as_requested(image: Image, script: Script, frame: Frame) -> Bool {
 fn update_frames(script: cli.File, options: UpdateOptions) {
   claim if options.dry_run { io.save never called and io.make_folders never called }
 
-  _lock = wait_for_turn(script, options.out, options.dry_run)
+  _lock = wait_for_turn(script, options.out, is_dry_run: options.dry_run)
   shot = open(script)
   folder = OutputFolder.open(options.out.path(), shot)
   update = Update.prepare(shot, folder)
