@@ -123,8 +123,9 @@ fn print_plan(whole: Shot, options: PlanOptions) {
   print_work(shot, needs)
 }
 
-// `shot` is `whole` as far as the chosen step.
 fn render_frames(shot: Shot, whole: Shot, options: RenderOptions) {
+  proved require shot.script.is_cut_from(whole.script, options.step)
+
   // Whatever is saved or printed matches the same region of a full render of its frame.
   claim before OutputFolder.save(_, frame, image) { is_as_requested(image, shot.script, frame) }
   claim before netpbm.encode_plain(image, _) {
@@ -139,6 +140,16 @@ fn render_frames(shot: Shot, whole: Shot, options: RenderOptions) {
         and any chosen_rect(_, _) returned chosen { chosen == wanted_rect }
     }
   }
+
+  // Frames only go in a folder that holds none of the sources, even those below the chosen step.
+  claim before OutputFolder.save(folder, _, _) {
+    any OutputFolder.open(_, checked) returned opened {
+      identical(opened, folder) and identical(checked, whole)
+    }
+  }
+
+  // An earlier step's frames are never recorded, or an update would keep them as the output.
+  claim if shot.script != whole.script { OutputFolder.save_record never called }
 
   // A record has the sources that were rendered, and the digest of each whole frame.
   claim before OutputFolder.save_record(_, record) {
@@ -161,7 +172,6 @@ fn render_frames(shot: Shot, whole: Shot, options: RenderOptions) {
   footage = decode_sources(sources)
   var renderer = Renderer(shot.graph, footage, needs), leftovers = List<Frame>()
   if options.out is some(out) {
-    // The sources below the chosen step mustn't be overwritten either.
     folder = OutputFolder.open(out.path(), whole)
     var digests = List<Digest>()
     for at, frame in frames.list() {
@@ -175,7 +185,6 @@ fn render_frames(shot: Shot, whole: Shot, options: RenderOptions) {
       digests.push(folder.save(frame, renderer.render(shot.request(frame, rect))))
     }
 
-    // With a record, an update would take an earlier step's frames for the script's output.
     if shot.script == whole.script and frames == shot.script.frames and rect == shot.script.canvas {
       folder.save_record(Record { script: shot.text, sources, digests })
     }
@@ -244,13 +253,18 @@ fn print_work(shot: Shot, needs: [Need]) {
 
 // Returns the shot as far as the chosen step, or none if that's the last, and so nothing is cut.
 fn cut_at_step(whole: Shot, option: Str?) -> Shot? {
+  claim if succeeds { (result else whole).script.is_cut_from(whole.script, option) }
+
+  // Any step can be named, and nothing else.
+  claim fails == (option is some(name) and every step in whole.script.steps { step.name != name })
+
   step = chosen_step(whole.script, option)
   if step == whole.script.steps.size - 1 { none } else { whole.ending_with(step) }
 }
 
 fn chosen_step(script: Script, option: Str?) -> StepId {
   name = option else return script.steps.size - 1
-  script.steps.find_where(step => step.name == name)
+  script.steps.find_last_where(step => step.name == name)
     else fail BadOption { message: "the script has no step named {name}" }
 }
 

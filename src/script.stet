@@ -22,6 +22,17 @@ pub type Op =
 // Within `frames`, each picture stays up for `length` frames.
 pub data Hold { frames: Frames, length: Int } where length >= 1
 
+// Whether this is `whole` with its end cut off after the named step. With no name, or that of the
+// last step, it's all of `whole`.
+pub spec fn Script.is_cut_from(self, whole: Script, name: Str?) -> Bool {
+  wanted = name else return self == whole
+  @canvas == whole.canvas
+    and @frames == whole.frames
+    and @steps.is_prefix_of(whole.steps)
+    and @steps[@steps.size - 1].name == wanted
+    and if whole.steps[whole.steps.size - 1].name == wanted { self == whole }
+}
+
 // Whether a step can stand at this position, in a shot with these frames.
 pub fn Op.fits(self, position: Int, shot: Frames) -> Bool {
   match self {

@@ -36,6 +36,9 @@ pub fn Shot.open(path: Path, name: Str, folder: Path) -> Shot {
 
 // The same shot without the steps below this one. Its `text` is still the whole file's.
 pub fn Shot.ending_with(self, step: StepId) -> Shot {
+  proved require step < @script.steps.size
+  claim result.folder == @folder
+
   script = Script { ..@script, steps: @script.steps[..step + 1] }
   Shot { text: @text, script, graph: Graph(script), folder: @folder }
 }
