@@ -11,6 +11,9 @@ Build it with `stet build -o tmp/pixels`, and then:
     # Print a few of its pixels as numbers.
     tmp/pixels render demo/shot.comp --frames 9 --region 4x2+26+12
 
+    # Look at the blurred cloud by itself.
+    tmp/pixels render demo/shot.comp --step soft_cloud --frames 1 --out tmp/look
+
     # What would it cost to touch up the wing in drawing 3?
     tmp/pixels affected demo/shot.comp drawing --frames 3 --patch 2x1+0+2
 
@@ -67,6 +70,11 @@ Sources are PGM or PPM files, plain or binary, or PAM files, which can have alph
 
 One blank ends the header of a binary PGM or PPM. If that's a CR and an LF follows, the LF counts as the first byte of the samples, and the file is refused if it has anything after its last sample, since it could then be read in two ways. So end such a header with LF alone.
 
+## Looking at a step
+`plan` and `render` take `--step NAME`, which makes any step the output, even a source, a hold or one that the last step doesn't use. It's shown over black, at the shot's size and frames. The pixels, the table and the counts are those of a script that ends with that step, though a malformed line below it is still refused.
+
+Its frames are saved under the usual names, so give them a folder of their own. In the shot's folder they replace its frames, until the next `update` redoes those.
+
 ## Editing the script
 `update` also compares the script with the recorded one, and begins by naming each step whose line is new:
 
@@ -91,6 +99,7 @@ Several edits at once, repainted sources included, are one update. Where they ca
 
 These are proved for any script and any images:
 - Each image that `render` saves or prints is the chosen rectangle of its frame's full render, pixel for pixel, whatever is in the files that it didn't need.
+- With `--step`, that's the full render of a script that ends with the named step, which for the last step is the whole script. A name is refused if, and only if, no step has it. An earlier step's render saves no record, and its folder is checked against the whole script's sources.
 - Every output pixel that a change alters lies in its frame's affected region, whether the patches were given or found by comparing the sources. That holds for any edit to the script too, however `update` matches its steps with the old ones.
 - Every frame of a hold is the very picture that's held. The steps after a held frame or a still are shared among frames too, as long as they don't move. No command computes a pixel of any picture twice.
 - A pixel is planned if, and only if, it's requested, or is stale in an update, or a planned pixel is made from it. Only planned rectangles are computed. `render` loads only the files that they need, while `update` loads all that a full render needs, to compare them.
@@ -109,6 +118,7 @@ The rest is only tested:
 - Reading scripts, options and images, naming the file that a source has at a frame, and finding the sources that are links to a patched file.
 - Writing frames, tables and the record, and so the proviso above. A record with any one bit flipped is refused.
 - Following a source's links to a file that doesn't exist yet, so that a run can't create it.
+- That `--step` gives the table and counts of a script that ends with the step, that naming the last step prints and saves all that leaving the option out does, and that a wrong name makes no folder.
 - Finding and listing the frames in the output folder that aren't in the shot.
 - That a release which changes the pixels refuses older records. Its author has to raise `pixels_version`, and a test of one sample shot fails until they do.
 - That the patches which `update` finds are small, and number at most 64. The proof only says that they miss no change.

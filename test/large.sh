@@ -47,6 +47,9 @@ awk 'BEGIN {
   for (i = 1; i <= 100000; i++) print "s" i " = layer s" i - 1 " over s" i - 1
 }' > shot/deep.comp
 test "$("$PROGRAM" render shot/deep.comp | tail -n 1)" = '100 114 97'
+"$PROGRAM" plan shot/deep.comp --step s99999 > listing
+grep -q '100,000 of the 100,000 pixels' listing
+test "$("$PROGRAM" render shot/deep.comp --step s99999 | tail -n 1)" = '100 114 97'
 
 # An edit at the very bottom is followed all the way up.
 "$PROGRAM" render shot/deep.comp --out deep

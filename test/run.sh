@@ -26,6 +26,11 @@ expect_text out 'drawing      5       8x4-1+0'
 expect_exit 0 "$PROGRAM" render demo/shot.comp --frames 9 --region 4x2+26+12
 expect_text out '156 74 107  255 255 255  255 255 255  156 74 107'
 
+expect_exit 0 "$PROGRAM" render demo/shot.comp --step soft_cloud --frames 1 --out look
+sed '/^soft_cloud =/q' demo/shot.comp > demo/cut.comp
+expect_exit 0 "$PROGRAM" render demo/cut.comp --frames 1 --out cut
+diff -r look cut
+
 expect_exit 0 "$PROGRAM" affected demo/shot.comp drawing --frames 3 --patch 2x1+0+2
 expect_text out 'final     4       2x1+10+12'
 
