@@ -87,6 +87,8 @@ pub fn blurred(image: Image, rect: Rect, radius: Size) -> Image {
   for y in rect.top..rect.bottom {
     invariant columns.size == rect.right - rect.left + 2 * radius
     invariant are_column_sums(columns, image, left, y - radius, y + radius)
+
+    // The next row to be added is row y.
     invariant rows.size == y - rect.top
 
     // Each row so far is a row of the blurred image.
