@@ -95,17 +95,20 @@ Frames are matched by number and compared by what they're made of, so renaming s
 Several edits at once, repainted sources included, are one update. Where they can be explained in more than one way, it may redo as much as the old and new extents of the elements concerned, even if the table allows only a patch for each edit alone. That can happen if one stack of layers has a source renamed or retimed, and a look-alike element added or removed. The frames are right either way.
 
 ## What's proved, and what's tested
-[src/full_render.stet](src/full_render.stet) defines each pixel of each frame, straight from the script's steps. The proofs start from a script, options and images that have been read, and stop at the images and regions that are handed over to be saved or printed.
+[src/full_render.stet](src/full_render.stet) defines each pixel of each frame, straight from the script's steps. The proofs start from a script, options and images that have been read, and stop at the images and regions that are handed over to be saved or printed. They don't say that a run succeeds, or how long it takes.
 
 These are proved for any script and any images:
 - Each image that `render` saves or prints is the chosen rectangle of its frame's full render, pixel for pixel, whatever is in the files that it didn't need.
-- With `--step`, that's the full render of a script that ends with the named step, which for the last step is the whole script. A name is refused if, and only if, no step has it. An earlier step's render saves no record, and its folder is checked against the whole script's sources.
+- With `--step`, that's the full render of a script that ends with the named step, which for the last step is the whole script. A name is refused if, and only if, no step has it.
+- A render of an earlier step saves no render.record, and its output folder is checked against all the sources, even those below that step.
 - Every output pixel that a change alters lies in its frame's affected region, whether the patches were given or found by comparing the sources. That holds for any edit to the script too, however `update` matches its steps with the old ones.
 - Every frame of a hold is the very picture that's held. The steps after a held frame or a still are shared among frames too, as long as they don't move. No command computes a pixel of any picture twice.
-- A pixel is planned if, and only if, it's requested, or is stale in an update, or a planned pixel is made from it. Only planned rectangles are computed. `render` loads only the files that they need, while `update` loads all that a full render needs, to compare them.
-- An update saves every frame that has a stale pixel before it saves its record. It builds on a frame only if the record is of the same size and has the digest of the frame with that number. Each frame that it saves or leaves is then a full render of the new script and sources, **provided that** a file with the recorded digest reads back as a render of the recorded script and sources.
-- A record is given the sources that were rendered, and the digest of each whole frame.
-- A dry run saves no file, and no command removes one. An output folder is only accepted once the system has said that each source lies outside it, and so does the place that was found at the end of its links.
+- Only planned pixels are computed. A plan has exactly the pixels that you ask for, or that an update lists as affected, and all those that they're made from. That goes by position, so a pixel counts even if it's clear, masked out or hidden by another layer.
+- The record holds the script and sources that were rendered, and a *digest*, or hash, of each frame's file. An update saves it only after every affected frame.
+- An update reuses a frame only if the shot's `size` hasn't changed, and the frame's file was checked against its recorded digest.
+- Each frame that an update saves or leaves is a full render of the new script and sources, **provided that** a file with the recorded digest reads back as a render of the recorded script and sources.
+- A dry run saves no file, and no command removes one.
+- An output folder is only accepted once the operating system has said that each of this script's sources lies outside it. For a source that's a link, that includes the place that it was found to lead to.
 
 These are checked as it runs:
 - That a render has the pixels that it's about to read, and hasn't dropped them early, on every read.
@@ -116,7 +119,8 @@ These are checked as it runs:
 
 The rest is only tested:
 - Reading scripts, options and images, naming the file that a source has at a frame, and finding the sources that are links to a patched file.
-- Writing frames, tables and the record, and so the proviso above. A record with any one bit flipped is refused.
+- That `render` loads only the source files that your request needs, and that `update` loads all that a full render needs, to compare them.
+- Writing frames, tables and the record, and so that a recorded frame reads back as it was rendered. A record with any one bit flipped is refused.
 - Following a source's links to a file that doesn't exist yet, so that a run can't create it.
 - That `--step` gives the table and counts of a script that ends with the step, that naming the last step prints and saves all that leaving the option out does, and that a wrong name makes no folder.
 - Finding and listing the frames in the output folder that aren't in the shot.
