@@ -46,3 +46,47 @@ Each of these was seen. They look deliberate or are already named as limits, but
 - Killing an update and undoing its edit, three runs at once while a source was replaced, and a frame, a record and a source cut short.
 - Links as sources, folders, saved regions and the record, a frame hard-linked to a source, folder names with a newline or bytes that aren't UTF-8, a piped script, and printed output used as a source.
 - A million frames at 999999x999999 (the plan and one pixel), a blur by 5000, 60 HD layers, and diagonal pans. With a pan of 20,000 frames, printing one pixel takes 8 seconds.
+
+## 2027-01-07, a second review, of commit 7d1bdbc
+The code is the same as above, so those bugs still stand. This looked elsewhere, and found two more.
+
+### Bugs, worst first
+**1. If the output folder is moved aside or deleted during a render, that render overwrites the next update's frames.** Here a slow render is under way when the mistake in its script is noticed. The user mends that, and starts again with an empty folder:
+
+    echo 'P2 2 1 255 255 255' > a.pgm
+    printf 'size 1920x1080\nframes 1-100\na = source a.pgm\nb = shift a by 9,9 moving 1,0\n' > mended.comp
+    { cat mended.comp; echo 'c = blur b by 1000'; } > s.comp
+    pixels render s.comp --out out & sleep 1
+    cp mended.comp s.comp; mv out old; pixels update s.comp --out out; wait
+    pixels render s.comp --out fresh; diff -rq out fresh
+
+- Right: out has the update's frames. The first render could fail, or finish in the folder that it began in. README.md says that an update leaves what a fresh render would, even beside another run, and that "a slower run can't undo it". NOTES.md says that runs which share an output folder wait their turn.
+- Seen: both exit with 0 and give no warning, but 77 to 80 of the 100 frames in out have the blur that was taken out. That happened in all four tries, and in two of three with `rm -r out` for the `mv`. In the third, `rm` failed and the folder stayed. With the folder left alone, the frames are right. Another update restores them, but nothing says that one is needed.
+
+**2. Printing one pixel of a snow shot takes a minute and a half, and rendering all of it takes 0.4 seconds.** This needs no edit or update:
+
+    echo 'P2 2 2 255 255 255 255 255' > flake.pgm
+    { echo 'size 1280x720'; echo 'frames 1-48'; echo 't0 = source flake.pgm'; i=0
+      for by in 37,11 -23,59 101,-31 67,83 149,17 -53,127 211,43 19,-97 307,71 -79,181 401,-13 131,263; do
+        echo "s$i = shift t$i by $by"; echo "t$((i+1)) = layer s$i over t$i"; i=$((i+1))
+      done
+      echo 'fall = shift t12 by 0,0 moving 1,3'; } > snow.comp
+    pixels render snow.comp --region 1x1+600+300
+
+- Right: a second or so. Asking for a small region is meant to save work, and this shot has only 26 steps. README.md's only warning on planning is for thousands of frames.
+- Seen: 88 and 96 seconds in two runs, after which it says that it computed 0.4% of a full render. The pixels are right. `plan` of that pixel takes 45 seconds. With `frames 1-96`, the pixel takes 5 minutes, against 0.7 seconds for the whole shot. A 4x2 region takes 89 seconds, 16x16 takes 15, and 64x64 takes 0.6.
+- The first review's wall.comp does the same, given `frames 1-240` and `moving -3,-1`. One pixel takes 73 seconds and an 8x8 region 79, against 3 for the whole shot.
+
+### For the owner to decide
+Each of these was seen. They look deliberate or are already named as limits, but could hurt a user.
+
+- **Should an option that's given twice be refused?** The last one wins, with no warning. `affected demo/shot.comp drawing --frames 3 --patch 1x1+0+0 --patch 1x1+4+4` lists only what the second patch reaches, so someone who means both gets too short a list. `render --frames 3 --frames 7` saves only frame 7.
+- **Is it enough that sources "have to fit in memory together"?** They have to fit nearly five times over. A script that only reads a 360-frame HD plate, of 2.2 GB, took 7.6 GB to render, 10.7 GB to update with nothing changed, and 5.3 GB to print one pixel of each frame. So a shot that renders may be too large to update.
+- **Should `affected` follow a link to a drawing that doesn't exist yet?** With c/2.pgm a link to a missing c/1.pgm, a patch on drawing 1 lists only frame 1. Once the file exists, it lists frames 1 and 2. NOTES.md says so, but the command gives no warning.
+
+### What was tried, and held
+- 10,000 random images in all five formats, with maximums from 1 to 65535, alpha, comments and odd blanks, against a separate model in Python. As many damaged images and damaged scripts gave no panic.
+- Nudging, removing and adding one of 100 moving layers: stacked either way up or in groups, sharing a source, each blurred, masked or held, or all used as a matte, a glow or a shadow. Each update took under half a second. Where the element's extent is the whole frame, it takes about as long as a render.
+- Painting out a dashed wire, a sagging one, a ring, a border, dust, stripes and every other line of an HD plate. The frames were right, and no update took over a second.
+- A record of 2.2 GB, a save that hits a limit on file size, a full disk on standard output, and updating a folder that has a hard-linked copy, which was left as it was.
+- Absolute links within the script's folder, a loop of links, an output folder reached through a link, paths with `..` and `/./`, a folder named as a frame, frames 0 and 999999, and steps named `size`, `frames`, `by` and `over`.
