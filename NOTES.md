@@ -13,6 +13,7 @@ None.
 7. An intact frame that my edits don't reach is neither computed nor saved again.
 8. The pixels that I get for a step are exactly those of a script that ends with it.
 9. Naming the last step is the same as leaving `--step` out.
+10. A run that began earlier never undoes my update, even if I've moved or deleted the output folder in between.
 
 ## Other rules
 - Sources are Netpbm files, and a shot's sources have to fit in memory together.
@@ -28,7 +29,7 @@ None.
 - `affected` applies a patch to every name of the same file, so it includes a drawing that's a link to the patched one.
 - Only the source files that a request needs have to exist, and they're all read before any frame is saved.
 - A source can't be a link that leaves the script's folder, needed or not, and the output folder can't hold a source at any depth. That includes the file at the end of a source's links, even if that file or the folder doesn't exist yet. A link to a missing file elsewhere in the script's folder is fine until a request needs it. `affected` doesn't follow such a link.
-- An output folder is refused if one of the shot's frames there is a symbolic link. Hard links are fine, and so are links under other names.
+- An output folder is refused if one of the shot's frames there is a symbolic link. A run also stops if it comes to read or save a record or a region that is one. Hard links are fine, and so are links under other names.
 - A saved region has its rectangle in its name, as in 0004.2x1+2+1.ppm. `update` leaves those alone.
 - The warning about frames that aren't in the shot goes by name alone, so it counts a link or a folder named 0009.ppm, but not 9.ppm, 00009.ppm, 1000000.ppm or a saved region. It goes by the script's `frames` line, whatever `--frames` says, and a run that fails doesn't give it.
 - Only a render of the whole shot at its last step, or an update, writes render.record. A render of an earlier step leaves the record as it was, so `update` counts the frames that it changed as altered.
@@ -43,3 +44,4 @@ None.
 - A patch that `update` finds is the box around changed pixels that touch. Past 32 in one file, the two are joined that add the fewest pixels, or any two that add at most 8.
 - Boxes are then halved and trimmed to follow a thin stroke, up to 64 patches a file. A box is left whole unless cutting it finely would save a quarter of it and over 8 pixels, and all are left whole unless the cuts save an eighth of their total. So a lone solid rectangle is one patch, and so is dense grain.
 - Runs that share an output folder wait their turn, and render the script and sources as they are when it comes. So a run that's refused for a bad option or source may leave a new, empty folder. The name after `--step` is checked before the wait too, so a wrong one leaves none.
+- A run whose output folder is moved, deleted or replaced stops with exit code 1 when its turn comes, or else by its next save. A save that's under way may still finish in the old folder.

@@ -5,4 +5,4 @@ limits src/main.stet
   // Sources lie beside the script, which no argument names. Shot.source_path keeps them in its folder.
   may read anything
   may edit $--out
-  only src/output may use io.save, io.make_folders
+  only src/output may use io.Folder.save, io.Folder.open_or_create

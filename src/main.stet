@@ -7,7 +7,7 @@ import ./image { Image }
 import ./meaning { Footage, includes }
 import ./notation { Frame, Frames, frames_text, rect_text, runs_text }
 import ./netpbm
-import ./output { Digest, OutputFolder, Record }
+import ./output { Digest, OutputFolder, Record, Turn, check_folder }
 import ./plan { Need }
 import ./rect { Rect }
 import ./render { Renderer }
@@ -64,8 +64,9 @@ PlanOptions is cli.Cli {
 // An option that's malformed, or doesn't suit the script.
 data BadOption { message: Text }
 
-// Nothing is ever removed, renamed or written in place. package.stet keeps the saves in src/output.
-claim never uses files except [files.read, io.save, io.make_folders, io.lock]
+// Nothing is ever removed, renamed or written in place, or saved by way of a folder's name.
+// package.stet keeps the saves in src/output.
+claim never uses files except [files.read, io.Folder.save, io.Folder.open_or_create, io.Folder.lock]
 
 fn main() -> u8 {
   command = cli.read<Command>("pixels") catch e { return cli.report(e) }
@@ -87,10 +88,10 @@ fn run(command: Command) {
   match command {
     :plan(script, options) => print_plan(open(script), options)
     :render(script, options) => {
-      _lock = if options.out is some(out) { wait_for_turn(script, out, options.step) } else { none }
+      turn = if options.out is some(out) { wait_for_turn(script, out, options.step) } else { none }
       whole = open(script)
       shortened = cut_at_step(whole, options.step)
-      render_frames(shortened else whole, whole, options)
+      render_frames(shortened else whole, whole, options, turn)
     }
     :affected(script, source, options) => print_affected(open(script), source, options)
     :update(script, options) => update_frames(script, options)
@@ -108,11 +109,11 @@ fn wait_for_turn(
   out: cli.File,
   step: Str? = none,
   is_dry_run: Bool = false,
-) -> io.Lock? {
+) -> Turn {
   shot = open(script)
   _ = chosen_step(shot.script, step)
-  folder = OutputFolder.open(out.path(), shot)
-  if is_dry_run { folder.lock_to_read() } else { some(folder.lock()) }
+  check_folder(out.path(), shot)
+  if is_dry_run { Turn.wait_to_read(out.path()) } else { Turn.wait_to_save(out.path()) }
 }
 
 fn print_plan(whole: Shot, options: PlanOptions) {
@@ -123,7 +124,8 @@ fn print_plan(whole: Shot, options: PlanOptions) {
   print_work(shot, needs)
 }
 
-fn render_frames(shot: Shot, whole: Shot, options: RenderOptions) {
+// With no turn at an output folder, this prints the frames.
+fn render_frames(shot: Shot, whole: Shot, options: RenderOptions, turn: Turn?) {
   proved require shot.script.is_cut_from(whole.script, options.step)
 
   // Whatever is saved or printed matches the same region of a full render of its frame.
@@ -171,8 +173,8 @@ fn render_frames(shot: Shot, whole: Shot, options: RenderOptions) {
   sources = shot.read_sources(needs)
   footage = decode_sources(sources)
   var renderer = Renderer(shot.graph, footage, needs), leftovers = List<Frame>()
-  if options.out is some(out) {
-    folder = OutputFolder.open(out.path(), whole)
+  if turn is some(held) {
+    folder = OutputFolder.open(held, whole)
     var digests = List<Digest>()
     for at, frame in frames.list() {
       invariant identical(renderer.graph, shot.graph) and identical(renderer.footage, footage)
@@ -212,11 +214,13 @@ spec fn is_as_requested(image: Image, script: Script, frame: Frame) -> Bool {
 }
 
 fn update_frames(script: cli.File, options: UpdateOptions) {
-  claim if options.dry_run { io.save never called and io.make_folders never called }
+  claim if options.dry_run {
+    io.Folder.save never called and io.Folder.open_or_create never called
+  }
 
-  _lock = wait_for_turn(script, options.out, is_dry_run: options.dry_run)
+  turn = wait_for_turn(script, options.out, is_dry_run: options.dry_run)
   shot = open(script)
-  folder = OutputFolder.open(options.out.path(), shot)
+  folder = OutputFolder.open(turn, shot)
   update = Update.prepare(shot, folder)
   needs = shot.plan_regions(update.stale)
 

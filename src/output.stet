@@ -25,14 +25,84 @@ pub const pixels_version: u64 = 1
 const record_name = "render.record"
 const checksum_size = 8
 
-pub type OutputFolder { path: Path, canvas: Rect }
+// A run's turn at its output folder. The folder is held open, and every read and save goes through
+// it, since its name may come to mean another folder, where it's another run's turn.
+// `locked` is only none for a dry run that found no folder.
+pub type Turn { pub readonly path: Path, locked: LockedFolder? }
+
+type LockedFolder { folder: io.Folder, _lock: io.Lock }
+
+// Makes the folder if it's missing, and waits until no other run is using it.
+pub fn Turn.wait_to_save(path: Path) -> Turn {
+  folder = io.Folder.open_or_create(path)
+  lock = folder.lock()
+  Turn { path, locked: LockedFolder { folder, _lock: lock } }
+}
+
+// Waits until no other run is saving there, and makes nothing.
+pub fn Turn.wait_to_read(path: Path) -> Turn {
+  folder = io.Folder.open_to_read(path) catch io.Error { reason: :missing, .. } {
+    return Turn { path, locked: none }
+  }
+
+  lock = folder.lock(shared: true)
+  Turn { path, locked: LockedFolder { folder, _lock: lock } }
+}
+
+// The sources were only checked against the folder's name, so a run stops once it has lost that.
+fn Turn.refuse_if_displaced(self) {
+  locked = @locked else return
+  if locked.folder.stat() is some(held)
+      and io.stat(@path) is some(named)
+      and held.is_same_file(named) {
+    return
+  }
+
+  fail BadInput {
+    message: "the output folder \"{@path.display()}\" was moved, deleted or replaced during this run",
+  }
+}
+
+// Returns none if the file is missing.
+fn Turn.read(self, name: Str) -> List<u8>? {
+  (try @locked).folder.read(name) catch io.Error { reason: :missing, .. } {
+    @refuse_if_displaced()
+    return none
+  }
+}
+
+fn Turn.list_names(self) -> List<Text> {
+  locked = @locked else return []
+  locked.folder.list_names() catch io.Error { reason: :missing, .. } { [] }
+}
+
+fn Turn.save(self, name: Str, contents: [u8]) {
+  locked = @locked else panic("a dry run saves nothing")
+  @refuse_if_displaced()
+  locked.folder.save(name, contents) catch e {
+    @refuse_if_displaced()
+    fail e
+  }
+}
+
+pub type OutputFolder { turn: read Turn, canvas: Rect }
+
+pub fn OutputFolder.open(turn: Turn, shot: Shot) -> OutputFolder {
+  claim if succeeds {
+    identical(result.turn, turn) and every node in shot.graph.nodes { is_outside(node, turn.path) }
+  }
+
+  check_folder(turn.path, shot)
+  turn.refuse_if_displaced()
+  OutputFolder { turn, canvas: shot.script.canvas }
+}
 
 // Refuses a folder that holds any source, or would if it existed, since a frame could replace or
 // create it. Also refuses one in which a frame is a symbolic link, since saving another frame could
 // change what that one shows.
-pub fn OutputFolder.open(path: Path, shot: Shot) -> OutputFolder {
+pub fn check_folder(path: Path, shot: Shot) {
   claim if succeeds {
-    result.path == path and every node in shot.graph.nodes { is_outside(node, path) }
+    every node in shot.graph.nodes { is_outside(node, path) }
   }
 
   for node in shot.graph.nodes {
@@ -43,15 +113,11 @@ pub fn OutputFolder.open(path: Path, shot: Shot) -> OutputFolder {
     }
   }
 
-  folder = OutputFolder { path, canvas: shot.script.canvas }
-  for frame in shot.script.frames.list() { folder.refuse_link(frame) }
-
-  folder
+  for frame in shot.script.frames.list() { refuse_link(path, frame_name(frame)) }
 }
 
-fn OutputFolder.refuse_link(self, frame: Frame) {
-  if file_details.metadata(@frame_path(frame, @canvas), follow: false)?.kind == :link {
-    name = @frame_name(frame, @canvas)
+fn refuse_link(folder: Path, name: Str) {
+  if file_details.metadata("{folder}/{name}", follow: false)?.kind == :link {
     fail BadInput {
       message: "a frame in the output folder can't be a symbolic link, but {name} is",
     }
@@ -75,50 +141,32 @@ spec fn was_outside(path: Path, folder: Path) -> Bool {
   any io.is_within(inner, outer) returned false { inner == path and outer == folder }
 }
 
-// Makes the folder if it's missing, and waits until no other run is writing there.
-pub fn OutputFolder.lock(self) -> io.Lock {
-  io.make_folders(@path)
-  io.lock("{@path}/")
-}
-
-// Waits in the same way, but makes nothing. A missing folder needs no lock.
-pub fn OutputFolder.lock_to_read(self) -> io.Lock? {
-  io.lock("{@path}/", shared: true) catch io.Error { reason: :missing, .. } { return none }
-}
+pub fn OutputFolder.name(self) -> Text { @turn.path.display() }
 
 pub fn OutputFolder.save(self, frame: Frame, image: Image) -> Digest {
   contents = netpbm.encode(image)
-  io.save(@frame_path(frame, image.rect), contents)
+  @turn.save(frame_name(frame, if image.rect == @canvas { none } else { image.rect }), contents)
   xxh.xxh64(contents)
 }
 
 // Returns none if the frame is missing, or isn't the one that has this digest.
 pub fn OutputFolder.read_intact(self, frame: Frame, digest: Digest) -> List<u8>? {
-  contents = io.read(@frame_path(frame, @canvas)) catch io.Error { reason: :missing, .. } {
-    return none
-  }
-
+  contents = try @turn.read(frame_name(frame))
   if xxh.xxh64(contents) == digest { contents } else { none }
 }
 
 // Returns the whole frames that are in the folder but not in the shot, in rising order.
 pub fn OutputFolder.leftovers(self, shot: Frames) -> List<Frame> {
-  names = io.list_names(@path) catch io.Error { reason: :missing, .. } { return [] }
-  names.filter_map(name => @frame_named(name)).filter(frame => not shot.has(frame)).sorted()
+  names = @turn.list_names()
+  names.filter_map(name => frame_named(name)).filter(frame => not shot.has(frame)).sorted()
 }
 
 pub fn OutputFolder.save_record(self, record: Record) {
-  io.save("{@path}/{record_name}", encode_record(record))
+  @turn.save(record_name, encode_record(record))
 }
 
 // Returns none if the record is missing, damaged or of another `pixels_version`.
-pub fn OutputFolder.read_record(self) -> Record? {
-  contents = io.read("{@path}/{record_name}") catch io.Error { reason: :missing, .. } {
-    return none
-  }
-
-  decode_record(contents)
-}
+pub fn OutputFolder.read_record(self) -> Record? { decode_record(try @turn.read(record_name)) }
 
 // A record ends with a checksum. Damage to its copy of a source would usually still decode, and
 // could then hide an edit to that source.
@@ -137,18 +185,14 @@ fn decode_record(contents: [u8]) -> Record? {
 
 fn checksum(contents: [u8]) -> u64 { xxh.xxh64(contents, seed: pixels_version) }
 
-fn OutputFolder.frame_path(self, frame: Frame, rect: Rect) -> Path {
-  "{@path}/{@frame_name(frame, rect)}"
-}
-
 // A part of a frame has its rectangle in its name, so that it can't be taken for the whole.
-fn OutputFolder.frame_name(self, frame: Frame, rect: Rect) -> Text {
-  part = if rect == @canvas { "" } else { ".{rect_text(rect)}" }
-  "{frame.zero_pad(4)}{part}.ppm"
+fn frame_name(frame: Frame, part: Rect? = none) -> Text {
+  suffix = if part is some(rect) { ".{rect_text(rect)}" } else { "" }
+  "{frame.zero_pad(4)}{suffix}.ppm"
 }
 
 // Returns the frame that has just this name when it's saved whole.
-fn OutputFolder.frame_named(self, name: Str) -> Frame? {
+fn frame_named(name: Str) -> Frame? {
   frame = try notation.read_number(name.cut('.').0)
-  if name == @frame_name(frame, @canvas) { frame } else { none }
+  if name == frame_name(frame) { frame } else { none }
 }

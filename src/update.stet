@@ -239,7 +239,10 @@ fn read_baseline(shot: Shot, folder: OutputFolder) -> Baseline {
 }
 
 fn read_frame(folder: OutputFolder, frame: Frame, digest: Digest) -> Image {
-  altered = BadInput { message: "frame {frame} was altered during the update, so run it again" }
+  altered = BadInput {
+    message: "frame {frame} was altered during the update of \"{folder.name()}\", so run it again",
+  }
+
   contents = folder.read_intact(frame, digest) else fail altered
   netpbm.decode(contents) catch _ { fail altered }
 }
