@@ -70,6 +70,39 @@ test "mistakes in options and scripts are explained" with scenarios {
   })
 }
 
+test "an option with a value is refused if it's given twice, and nothing is made" with scenarios {
+  with_shot(() => {
+    (command, option, first, second) = each(
+      ("plan shot/a.comp", "--step", "sky", "dot"),
+      ("plan shot/a.comp", "--frames", "1", "2"),
+      ("plan shot/a.comp", "--region", "1x1+0+0", "1x1+2+0"),
+      ("render shot/a.comp --out out", "--step", "sky", "dot"),
+      ("render shot/a.comp --out out", "--frames", "1", "2"),
+      ("render shot/a.comp --out out", "--region", "1x1+0+0", "1x1+2+0"),
+      ("render shot/a.comp", "--out", "one", "two"),
+      ("affected shot/a.comp sky", "--patch", "1x1+0+0", "1x1+2+0"),
+      ("affected shot/a.comp sky --patch 1x1+0+0", "--frames", "1", "2"),
+      ("update shot/a.comp", "--out", "one", "two"),
+      ("update shot/a.comp --dry-run --dry-run", "--out", "one", "two"),
+    )
+
+    again = "{option}{each(" ", "=")}{each(first, second)}"
+    result = run_command("{command} {option} {first} {again}")
+    expect result.exit_code == 2 and result.stdout == ""
+    expect result.stderr.starts_with("pixels: {option} was given twice")
+    for folder in ["out", "one", "two"] {
+      expect main_host().run_function(() => io.stat("./{folder}") catch e { panic("{e}") }) is none
+    }
+  })
+}
+
+test "a flag has no value to lose, so it may be given twice" with scenarios {
+  with_shot(() => {
+    once = "update shot/a.comp --out out --dry-run"
+    expect run_command("{once} --dry-run") == run_command(once)
+  })
+}
+
 // The gray levels of a saved frame, row by row.
 fn grays(path: Str) -> List<u8> {
   image = netpbm.decode(read_file_bytes(path) else panic("{path} wasn't saved"))
