@@ -14,6 +14,7 @@ None.
 8. The pixels that I get for a step are exactly those of a script that ends with it.
 9. Naming the last step is the same as leaving `--step` out.
 10. A run that began earlier never undoes my update, even if I've moved or deleted the output folder in between.
+11. No value that I give for an option is dropped without a word.
 
 ## Other rules
 - Sources are Netpbm files, and a shot's sources have to fit in memory together.

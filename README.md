@@ -42,7 +42,7 @@ The last one prints this, shortened here. With `--dry-run`, it prints the same a
 
 A rectangle `WxH+X+Y` has its top left pixel at (X, Y), counted from 0 at the top left. A picture that several frames share is listed once, under the first frame of the shot that has it, and a hold has no row, since it computes nothing. Pixel counts add up every step.
 
-`update` compares the sources with the copies that a whole render leaves in the output folder, in render.record. It finds up to 64 patches in a file, which follow a thin stroke, so painting out a wire from corner to corner of an HD plate takes about 3% of a full render. The exit code is 1 for a problem with a file, and 2 for a wrong option.
+`update` compares the sources with the copies that a whole render leaves in the output folder, in render.record. It finds up to 64 patches in a file, which follow a thin stroke, so painting out a wire from corner to corner of an HD plate takes about 3% of a full render. The exit code is 1 for a problem with a file, and 2 for a wrong option, which includes one that takes a value and is given twice.
 
 No file is ever removed, so a shot that's been shortened leaves frames behind. `render --out` and `update`, even in a dry run, then end with a warning on standard error, and still exit with 0:
 

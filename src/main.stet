@@ -69,7 +69,7 @@ data BadOption { message: Text }
 claim never uses files except [files.read, io.Folder.save, io.Folder.open_or_create, io.Folder.lock]
 
 fn main() -> u8 {
-  command = cli.read<Command>("pixels") catch e { return cli.report(e) }
+  command = cli.read<Command>("pixels", reject_repeats: true) catch e { return cli.report(e) }
   run(command) catch e {
     return match e {
       BadOption(bad) => io.report(2, "pixels: {system.unquoted_line(bad.message)}")
