@@ -56,10 +56,7 @@ pub fn difference(before: Image, after: Image) -> Region {
   var boxes = List<Rect>()
   for part in painted_parts(before, after) { absorb_changes(edit boxes, before, after, part) }
 
-  var region = Region()
-  for patch in cut_up(boxes, before, after) { region.add(patch) }
-
-  region
+  Region.of_patches(cut_up(boxes, before, after))
 }
 
 // Returns the box around the pixels that aren't clear, if there are any.

@@ -2,6 +2,7 @@ import math { tau }
 import random
 import ./model { places }
 import ./pixel { Pixel }
+import ./sweep { uncovered }
 
 fn gray(level: u8) -> Pixel { Pixel.from_straight(level, level, level, 255) }
 
@@ -77,7 +78,7 @@ test "any change of shape is found, in a time that goes by the pixels there are"
   (before, after) = (flat(one.0, one.1), flat(other.0, other.1))
   patches = difference(before, after).rects
   for changed in before.rect.minus(after.rect) + after.rect.minus(before.rect) {
-    expect region.uncovered(changed, patches).is_empty()
+    expect uncovered(changed, patches).is_empty()
   }
 
   expect patches.is_empty() == (one == other)

@@ -6,7 +6,7 @@ import ./graph { Graph, Node, NodeId }
 import ./meaning { Footage, block_sum, level, source_level, strip_sum }
 import ./pixel { Channel }
 import ./rect { Point, Rect }
-import ./region { Region, merged }
+import ./region { Region }
 
 // `boxes` has each file's extent. A node's is only worked out once it's asked for, since those of a
 // tall stack have many rectangles, and most edits need few of them.
@@ -122,7 +122,7 @@ fn Extents.work_out(self, node: NodeId) -> Region {
       inner.grown(radius)
     }
     :mask(input, _) => @recall(input)
-    :layer(top, bottom) => merged(@recall(top), @recall(bottom))
+    :layer(top, bottom) => @recall(top).union(@recall(bottom))
   }
 }
 

@@ -58,6 +58,24 @@ pub fn Image.paste(edit self, tile: Image) {
   }
 }
 
+// Replaces the pixels that the tile lies on in one row.
+pub fn Image.paste_row(edit self, tile: Image, y: Int) {
+  (left, right) = (max(@rect.left, tile.rect.left), min(@rect.right, tile.rect.right))
+  from = tile.rows[y - tile.rect.top][left - tile.rect.left..right - tile.rect.left]
+  @rows[y - @rect.top][left - @rect.left..right - @rect.left].copy_from(from)
+}
+
+pub fn Image.cropped(self, rect: Rect) -> Image {
+  require @rect.contains(rect)
+  claim result.rect == rect
+  claim every channel: Channel, x: Int, y: Int {
+    if rect.has(x, y) { result.level(channel, x, y) == @level(channel, x, y) }
+  }
+
+  rows = @rows[rect.top - @rect.top..rect.bottom - @rect.top]
+  Image { rect, rows: rows.map(row => copy row[rect.left - @rect.left..rect.right - @rect.left]) }
+}
+
 pub fn Image.moved(take self, dx: Int, dy: Int) -> Image {
   claim result.rect == (old @rect).moved(dx, dy)
   claim every channel: Channel, x: Int, y: Int {

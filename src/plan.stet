@@ -1,12 +1,12 @@
 // The backward pass: from the requested frames and rectangles to what each node has to compute.
 import ./graph { Graph, Node, NodeId, Recipe }
 import ./rect { Rect }
-import ./region { Region }
+import ./region { Region, any_has, union_of }
 
 // A request for part of a node's picture.
 pub data Request { node: NodeId, rect: Rect }
 
-// `reads` counts the requests for a node, so that its pixels can be dropped after the last one.
+// `reads` counts a node's requests and readers, so that its pixels can be dropped after the last.
 pub data Need { region: Region, reads: Int }
 
 // Returns each node's Need.
@@ -22,72 +22,30 @@ pub fn plan(graph: Graph, requests: [Request]) -> List<Need> {
   }
 
   var needs = List.filled(graph.nodes.size, Need { region: Region(), reads: 0 })
-  add_requests(edit needs, requests)
+  var asked = List.filled(graph.nodes.size, List<Region>())
+  for request in requests { asked[request.node].push(Region.of(request.rect)) }
 
-  // Readers come after their inputs, so a node's region is complete by the time that it's reached.
+  // Readers come after their inputs, so they've all asked for a node by the time that it's reached.
   for reader in reverse 0..graph.nodes.size {
-    invariant every id in 0..needs.size {
-      every x: Int, y: Int {
-        needs[id].region.has(x, y)
-          == (asks_for(requests, id, x, y) or is_read(graph.nodes, needs, reader, id, x, y))
-      }
-    }
-
-    add_requests(
-      edit needs[..reader],
-      passed_back(graph.nodes[reader].recipe, needs[reader].region),
-    )
+    regions = replace(edit asked[reader], [])
+    needs[reader] = Need { reads: regions.size, region: union_of(regions) }
+    pass_back(edit asked, graph.nodes[reader].recipe, needs[reader].region)
   }
 
   needs
 }
 
-fn add_requests(edit needs: [Need], requests: [Request]) {
-  claim every id in 0..needs.size {
-    every x: Int, y: Int {
-      needs[id].region.has(x, y)
-        == ((old needs)[id].region.has(x, y) or asks_for(requests, id, x, y))
-    }
-  }
-
-  for request in requests {
-    needs[request.node].region.add(request.rect)
-    needs[request.node].reads += 1
-  }
-}
-
-// Returns what a recipe asks of its inputs, to make a region of its own picture.
-fn passed_back(recipe: Recipe, region: Region) -> List<Request> {
-  claim every id: Int, x: Int, y: Int {
-    asks_for(result, id, x, y) == region_reads(recipe, region, id, x, y)
-  }
-
-  var requests = List<Request>()
-  for at, rect in region.rects {
-    invariant every id: Int, x: Int, y: Int {
-      asks_for(requests, id, x, y)
-        == any done in region.rects[..at] { rect_reads(recipe, done, id, x, y) }
-    }
-
-    requests.append(inputs(recipe, rect))
-  }
-
-  requests
-}
-
-fn inputs(recipe: Recipe, rect: Rect) -> List<Request> {
-  claim every id: Int, x: Int, y: Int {
-    asks_for(result, id, x, y) == rect_reads(recipe, rect, id, x, y)
-  }
-
+// Adds what a recipe asks of its inputs, to make a region of its own picture.
+fn pass_back(edit asked: [List<Region>], recipe: Recipe, region: Region) {
+  if region.is_empty() { return }
   match recipe {
-    :load(_) => []
-    :shift(input, by) => [Request { node: input, rect: rect.moved(-by.x, -by.y) }]
-    :blur(input, radius) => [Request { node: input, rect: rect.grown(radius) }]
-    :mask(first, second) | :layer(first, second) => [
-      Request { node: first, rect },
-      Request { node: second, rect },
-    ]
+    :load(_) => {}
+    :shift(input, by) => asked[input].push(region.moved(-by.x, -by.y))
+    :blur(input, radius) => asked[input].push(region.grown(radius))
+    :mask(first, second) | :layer(first, second) => {
+      asked[first].push(region)
+      asked[second].push(region)
+    }
   }
 }
 

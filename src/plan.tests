@@ -29,7 +29,7 @@ test "a step that the output doesn't use is left out" {
 
 test "the gap between two uses of a step is left out" {
   expect planned("a = source a\nb = shift a by 50,0\nc = layer a over b", [1], "2x2+0+0")[0]
-    == "a1 2x2+0+0 2x2-50+0"
+    == "a1 2x2-50+0 2x2+0+0"
 }
 
 test "a pan over a held frame asks for that frame once" {

@@ -58,12 +58,18 @@ pub fn Rect.hull(self, other: Rect) -> Rect {
   }
 }
 
-// Whether the two share a whole side, so that together they make a rectangle.
-pub fn Rect.abuts(self, other: Rect) -> Bool {
-  same_rows = @top == other.top and @bottom == other.bottom
-  same_columns = @left == other.left and @right == other.right
-  (same_rows and (@right == other.left or other.right == @left))
-    or (same_columns and (@bottom == other.top or other.bottom == @top))
+// Whether this has the same columns as the other, and ends where that starts.
+pub fn Rect.rests_on(self, below: Rect) -> Bool {
+  @left == below.left and @right == below.right and @bottom == below.top
+}
+
+// Returns the smallest rectangle that contains them all, if there are any.
+pub fn hull_of(rects: [Rect]) -> Rect? {
+  claim every rect in rects { result is some(hull) and hull.contains(rect) }
+
+  var hull = try rects.first()
+  for rect in rects { hull = hull.hull(rect) }
+  hull
 }
 
 pub spec fn covers(rects: [Rect], x: Int, y: Int) -> Bool {

@@ -1,11 +1,11 @@
 // Sets of pixels, kept as rectangles that don't overlap. Two far-apart requests stay two
 // rectangles, so the pixels between them are never computed.
-import ./rect { Point, Rect, are_disjoint, covers }
+import ./rect { Point, Rect, are_disjoint, covers, hull_of }
+import ./sweep { covered, uncovered }
 
-// A new rectangle is cut to fit around those that it overlaps, which keeps listings short. But the
-// many thin strips that pans leave would shred it, so past this many, they make room for it
-// instead.
-const max_holes = 32
+// A sweep slows down where its rectangles pile up, as a long pan's do, so it takes at most this
+// many regions at once.
+const max_pile = 32
 
 pub type Region { pub readonly rects: List<Rect> }
   claim are_disjoint(@rects)
@@ -13,6 +13,25 @@ pub type Region { pub readonly rects: List<Rect> }
 pub fn Region.new() -> Region { Region { rects: [] } }
 
 pub fn Region.of(rect: Rect) -> Region { Region { rects: [rect] } }
+
+// Only recuts the patches if that doesn't make more of them.
+pub fn Region.of_patches(patches: [Rect]) -> Region {
+  require every j in 0..patches.size {
+    every i in 0..j { not patches[i].overlaps(patches[j]) }
+  }
+
+  claim every x: Int, y: Int { result.has(x, y) == covers(patches, x, y) }
+
+  recut = Region.covering(patches)
+  if recut.rects.size <= patches.size { recut } else { Region { rects: patches } }
+}
+
+fn Region.covering(rects: [Rect]) -> Region {
+  claim every x: Int, y: Int { result.has(x, y) == covers(rects, x, y) }
+
+  bounds = hull_of(rects) else return Region()
+  Region { rects: covered(bounds, rects) }
+}
 
 pub spec fn Region.has(self, x: Int, y: Int) -> Bool { covers(@rects, x, y) }
 
@@ -29,53 +48,43 @@ pub fn Region.area(self) -> i128 {
   total
 }
 
-pub fn Region.add(edit self, rect: Rect) {
-  claim every x: Int, y: Int { @has(x, y) == ((old self).has(x, y) or rect.has(x, y)) }
-
-  holes = @rects.filter(held => held.overlaps(rect))
-  if holes.size > max_holes {
-    @rects = cut_out(@rects, rect)
-    push_joined(edit @rects, rect)
-    return
+pub fn Region.union(self, other: Region) -> Region {
+  claim every p: Point {
+    result.has(p.x, p.y) == (@has(p.x, p.y) or other.has(p.x, p.y))
   }
 
-  pieces = uncovered(rect, holes)
-  for at, piece in pieces {
-    invariant every x: Int, y: Int {
-      covers(@rects, x, y) == ((old self).has(x, y) or covers(pieces[..at], x, y))
-    }
-
-    prove every held in @rects { not held.overlaps(piece) } by {
-      spec x = max(held.left, piece.left)
-      spec y = max(held.top, piece.top)
-      prove if piece.has(x, y) { covers(pieces, x, y) and not covers(pieces[..at], x, y) }
-    }
-
-    push_joined(edit @rects, piece)
-  }
+  if @rects.size >= other.rects.size { @widened(other) } else { other.widened(self) }
 }
 
-pub fn Region.union(self, other: Region) -> Region {
+// Only recuts the rectangles near the other region, so that it's quick to add one layer to many.
+fn Region.widened(self, other: Region) -> Region {
   claim every x: Int, y: Int { result.has(x, y) == (@has(x, y) or other.has(x, y)) }
 
-  var both = self
-  both.add_all(other.rects)
-  both
+  reach = (hull_of(other.rects) else return self).grown(1)
+  near = Region.covering(@rects.filter(rect => rect.overlaps(reach)) + other.rects)
+  Region { rects: @rects.filter(rect => not rect.overlaps(reach)) + near.rects }
 }
 
-fn Region.add_all(edit self, rects: [Rect]) {
-  claim every x: Int, y: Int { @has(x, y) == ((old self).has(x, y) or covers(rects, x, y)) }
+pub fn union_of(take regions: List<Region>) -> Region {
+  claim every x: Int, y: Int { result.has(x, y) == any_has(old regions, x, y) }
 
-  for rect in rects { @add(rect) }
-}
+  if regions.size <= 1 { return regions.pop() else Region() }
+  var joined = List<Region>(), pile = List<Rect>()
+  for at, region in take regions {
+    if at > 0 and at % max_pile == 0 {
+      joined.push(Region.covering(pile))
+      pile.clear()
+    }
 
-// A union that takes little time if either region has few rectangles.
-pub fn merged(one: Region, other: Region) -> Region {
-  claim every p: Point {
-    result.has(p.x, p.y) == (one.has(p.x, p.y) or other.has(p.x, p.y))
+    pile.extend(region.rects)
   }
 
-  if one.rects.size >= other.rects.size { one.union(other) } else { other.union(one) }
+  joined.push(Region.covering(pile))
+  union_of(joined)
+}
+
+pub spec fn any_has(regions: [Region], x: Int, y: Int) -> Bool {
+  any region in regions { region.has(x, y) }
 }
 
 pub fn Region.moved(self, dx: Int, dy: Int) -> Region {
@@ -87,98 +96,20 @@ pub fn Region.moved(self, dx: Int, dy: Int) -> Region {
 pub fn Region.grown(self, by: Size) -> Region {
   claim every p: Point { result.has(p.x, p.y) == @is_near(p.x, p.y, by) }
 
-  var grown = Region()
-  for rect in @rects { grown.add(rect.grown(by)) }
-
-  grown
+  union_of(@rects.map(rect => Region.of(rect.grown(by))))
 }
 
 pub fn Region.within(self, bounds: Rect) -> Region {
   claim every x: Int, y: Int { result.has(x, y) == (@has(x, y) and bounds.has(x, y)) }
 
-  var inside = Region()
-  for at, rect in @rects {
-    invariant every x: Int, y: Int {
-      inside.has(x, y) == (covers(@rects[..at], x, y) and bounds.has(x, y))
-    }
-
-    if rect.intersection(bounds) is some(part) { inside.add(part) }
-  }
-
-  inside
+  Region { rects: covered(bounds, @rects) }
 }
 
 pub fn Region.intersection(self, other: Region) -> Region {
   claim every x: Int, y: Int { result.has(x, y) == (@has(x, y) and other.has(x, y)) }
 
-  var both = Region()
-  for at, rect in @rects {
-    invariant every x: Int, y: Int {
-      both.has(x, y) == (covers(@rects[..at], x, y) and other.has(x, y))
-    }
-
-    // A rectangle that's all in the other region stays in one piece, to keep listings short.
-    both.add_all(uncovered(rect, uncovered(rect, other.rects)))
-  }
-
-  both
-}
-
-// Returns the parts of `whole` that none of `rects` covers.
-pub fn uncovered(whole: Rect, rects: [Rect]) -> List<Rect> {
-  claim every x: Int, y: Int {
-    covers(result, x, y) == (whole.has(x, y) and not covers(rects, x, y))
-  }
-
-  claim are_disjoint(result)
-
-  var pieces: List<Rect> = [whole]
-  for at, hole in rects {
-    // The pieces are what's left of the whole, once the holes so far are cut out.
-    invariant every x: Int, y: Int {
-      covers(pieces, x, y) == (whole.has(x, y) and not covers(rects[..at], x, y))
-    }
-
-    if pieces.any(piece => piece.overlaps(hole)) { pieces = cut_out(pieces, hole) }
-  }
-
-  pieces
-}
-
-fn cut_out(pieces: [Rect], hole: Rect) -> List<Rect> {
-  proved require are_disjoint(pieces)
-  claim every x: Int, y: Int {
-    covers(result, x, y) == (covers(pieces, x, y) and not hole.has(x, y))
-  }
-
-  claim are_disjoint(result)
-
-  var rest = List<Rect>()
-  for at, piece in pieces {
-    invariant every kept in rest {
-      every later in pieces[at..] { not kept.overlaps(later) }
-    }
-
-    if piece.overlaps(hole) { rest.append(piece.minus(hole)) } else { rest.push(piece) }
-  }
-
-  rest
-}
-
-// Adds a piece, and joins it with any neighbors that it makes a rectangle with.
-fn push_joined(edit rects: List<Rect>, piece: Rect) {
-  proved require are_disjoint(rects), every rect in rects { not rect.overlaps(piece) }
-  claim every x: Int, y: Int {
-    covers(rects, x, y) == (covers(old rects, x, y) or piece.has(x, y))
-  }
-
-  claim are_disjoint(rects)
-
-  var joined = piece
-  loop {
-    at = rects.find_where(rect => rect.abuts(joined)) else break
-    joined = joined.hull(rects.remove(at))
-  }
-
-  rects.push(joined)
+  (some(hull), some(other_hull)) = (hull_of(@rects), hull_of(other.rects)) else return Region()
+  bounds = hull.intersection(other_hull) else return Region()
+  left_out = uncovered(bounds, @rects) + uncovered(bounds, other.rects)
+  Region { rects: uncovered(bounds, left_out) }
 }

@@ -6,18 +6,18 @@ import ./image { Image }
 import ./meaning { Footage, always_matches, box_sum_matches, includes, level, matches }
 import ./plan { Need, Request }
 import ./pixel { Channel }
-import ./rect { Rect, covers }
-import ./region { uncovered }
+import ./rect { Rect }
+import ./tiles { Tiles }
 
-// The computed parts of one node's picture.
-data Tiles { images: List<Image>, reads_left: Int }
+// What has been computed of one node.
+data Picture { tiles: Tiles, reads_left: Int }
 
 // `finished` has an item for each node that has had its turn, and `computed` logs all the work.
 pub type Renderer {
   pub readonly graph: read Graph,
   pub readonly footage: read Footage,
   needs: [Need],
-  finished: List<Tiles>,
+  finished: List<Picture>,
   pub readonly computed: List<Request>,
 }
   claim @needs.size == @graph.nodes.size
@@ -31,9 +31,9 @@ pub type Renderer {
     }
   }
 
-spec fn all_match(finished: [Tiles], nodes: [Node], footage: Footage) -> Bool {
+spec fn all_match(finished: [Picture], nodes: [Node], footage: Footage) -> Bool {
   every id in 0..finished.size {
-    every tile in finished[id].images { always_matches(tile, nodes, footage, id) }
+    every tile in finished[id].tiles.images { always_matches(tile, nodes, footage, id) }
   }
 }
 
@@ -56,7 +56,7 @@ pub fn Renderer.render(edit self, request: Request) -> Image {
 
   while @finished.size <= request.node { @finish_next_node() }
 
-  gather(edit @finished[request.node], request.rect)
+  @finished[request.node].read(request.rect, is_last: true)
 }
 
 fn Renderer.finish_next_node(edit self) {
@@ -68,19 +68,21 @@ fn Renderer.finish_next_node(edit self) {
   for at, rect in need.region.rects {
     invariant images.size == at and every i in 0..at { images[i].rect == need.region.rects[i] }
 
-    images.push(compute(@graph.nodes, @footage, edit @finished, id, rect))
+    is_last = at == need.region.rects.size - 1
+    images.push(compute(@graph.nodes, @footage, edit @finished, id, rect, is_last))
   }
 
   @computed.append(images.map(tile => Request { node: id, rect: tile.rect }))
-  @finished.push(Tiles { images, reads_left: need.reads })
+  @finished.push(Picture { tiles: Tiles(images), reads_left: need.reads })
 }
 
 fn compute(
   nodes: [Node],
   footage: Footage,
-  edit finished: [Tiles],
+  edit finished: [Picture],
   id: NodeId,
   rect: Rect,
+  is_last: Bool,
 ) -> Image {
   proved require id < nodes.size and nodes[id].recipe.reads_below(id)
   proved require all_match(finished, nodes, footage)
@@ -93,9 +95,9 @@ fn compute(
       tile.paste(footage.get(file) else panic("the plan's files are loaded first"))
       tile
     }
-    :shift(input, by) => gather(edit finished[input], rect.moved(-by.x, -by.y)).moved(by.x, by.y)
+    :shift(input, by) => finished[input].read(rect.moved(-by.x, -by.y), is_last).moved(by.x, by.y)
     :blur(input, radius) => {
-      image = gather(edit finished[input], rect.grown(radius))
+      image = finished[input].read(rect.grown(radius), is_last)
       tile = blurred(image, rect, radius)
       prove every whole: Footage, channel: Channel, x: Int, y: Int {
         if includes(whole, footage) and rect.has(x, y) {
@@ -110,46 +112,23 @@ fn compute(
       tile
     }
     :mask(input, matte) => {
-      image = gather(edit finished[input], rect)
-      image.masked(gather(edit finished[matte], rect))
+      image = finished[input].read(rect, is_last)
+      image.masked(finished[matte].read(rect, is_last))
     }
     :layer(top, bottom) => {
-      image = gather(edit finished[top], rect)
-      image.over(gather(edit finished[bottom], rect))
+      image = finished[top].read(rect, is_last)
+      image.over(finished[bottom].read(rect, is_last))
     }
   }
 }
 
-// Pieces a rectangle together from the tiles, and drops them if this is their last reader.
-fn gather(edit tiles: Tiles, rect: Rect) -> Image {
-  claim result.rect == rect
-  claim tiles.images == old tiles.images or tiles.images.is_empty()
-  claim every x: Int, y: Int {
-    if rect.has(x, y) {
-      any tile in old tiles.images { supplies(tile, result, x, y) }
-    }
-  }
+// `is_last` says that the reader won't ask again. Once they've all said so, the pixels are dropped.
+fn Picture.read(edit self, rect: Rect, is_last: Bool) -> Image {
+  claim result.rect == rect and (old @tiles).supply(result, rect)
+  claim @tiles.images == old @tiles.images or @tiles.images.is_empty()
 
-  var image = Image.blank(rect), pasted = List<Rect>()
-  for at, tile in tiles.images {
-    invariant every x: Int, y: Int {
-      if rect.has(x, y) and covers(pasted, x, y) {
-        any done in tiles.images[..at] { supplies(done, image, x, y) }
-      }
-    }
-
-    if not tile.rect.overlaps(rect) { continue }
-    image.paste(tile)
-    pasted.push(tile.rect)
-  }
-
-  if not uncovered(rect, pasted).is_empty() { panic("the plan covers every request") }
-  tiles.reads_left -= 1
-  if tiles.reads_left == 0 { tiles.images = [] }
+  image = @tiles.gather(rect)
+  if is_last { @reads_left -= 1 }
+  if @reads_left == 0 { @tiles = Tiles([]) }
   image
-}
-
-spec fn supplies(tile: Image, image: Image, x: Int, y: Int) -> Bool {
-  tile.rect.has(x, y)
-    and every channel: Channel { image.level(channel, x, y) == tile.level(channel, x, y) }
 }

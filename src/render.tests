@@ -32,7 +32,7 @@ test "requested regions match the model, which needs exactly the pixels that wer
   }
 
   expect computed.sorted() == slow.work()
-  expect renderer.finished.all(tiles => tiles.images.is_empty())
+  expect renderer.finished.all(picture => picture.tiles.images.is_empty())
 }
 
 test "a held frame is computed once, however many frames show it" {

@@ -12,7 +12,7 @@ import ./notation { Frame }
 import ./pairing { Pair, Reading, Readings, pair_up }
 import ./pixel { Channel }
 import ./rect { Point }
-import ./region { Region, merged }
+import ./region { Region }
 import ./script { Script }
 
 // `patches` compares the files that have the same name, and `known` has the pairs compared so far.
@@ -111,15 +111,15 @@ fn Revision.read_as(edit self, pair: Pair, reading: Reading) -> Region {
 
   match reading {
     :same_step => @passed_forward(pair)
-    :removed(rest) => merged(@before.added_to(rest, pair.before), @recall(rest, pair.after))
-    :added(rest) => merged(@recall(pair.before, rest), @after.added_to(rest, pair.after))
+    :removed(rest) => @before.added_to(rest, pair.before).union(@recall(rest, pair.after))
+    :added(rest) => @recall(pair.before, rest).union(@after.added_to(rest, pair.after))
   }
 }
 
 fn Revision.replaced(edit self, pair: Pair) -> Region {
   claim @has_same_shots(old self) and agree_outside(@before, @after, pair, result)
 
-  merged(@before.of_node(pair.before), @after.of_node(pair.after))
+  @before.of_node(pair.before).union(@after.of_node(pair.after))
 }
 
 fn Revision.passed_forward(edit self, pair: Pair) -> Region {
@@ -146,9 +146,9 @@ fn Revision.passed_forward(edit self, pair: Pair) -> Region {
       grown
     }
     (:mask(was, was_matte), :mask(input, matte)) =>
-      merged(@recall(was, input), @after.clip(@recall(was_matte, matte), input))
+      @recall(was, input).union(@after.clip(@recall(was_matte, matte), input))
     (:layer(was_top, was_bottom), :layer(top, bottom)) =>
-      merged(@recall(was_top, top), @recall(was_bottom, bottom))
+      @recall(was_top, top).union(@recall(was_bottom, bottom))
     else => panic("only steps that do the same thing are read as the same")
   }
 }
