@@ -1,7 +1,7 @@
 // A box blur. It keeps running totals, so a pixel costs the same at any radius.
 import ./image { Image }
 import ./pixel { Channel, Pixel }
-import ./rect { Rect }
+import ./rect { Rect, hull_of }
 
 // The sum of one channel over the square that reaches `radius` pixels to each side of (x, y).
 pub spec fn box_sum(image: Image, channel: Channel, x: Int, y: Int, radius: Int) -> Int {
@@ -64,44 +64,54 @@ fn Total.mean(self, radius: Size) -> Pixel {
   }
 }
 
-// Returns the part of the blurred image that's in `rect`.
-pub fn blurred(image: Image, rect: Rect, radius: Size) -> Image {
-  claim result.rect == rect
-  claim every channel: Channel, x: Int, y: Int {
-    if rect.has(x, y) {
-      result.level(channel, x, y) == box_mean(box_sum(image, channel, x, y, radius), radius)
-    }
+// Returns the part of the blurred image that's in each rectangle. They share their running totals,
+// so they should lie close together.
+pub fn blurred(image: Image, rects: [Rect], radius: Size) -> List<Image> {
+  claim result.size == rects.size
+  claim every at in 0..rects.size {
+    result[at].rect == rects[at] and is_blur_of(result[at], image, radius)
   }
 
+  hull = hull_of(rects) else return []
+
   // Each of these is the total of one column, over the rows that the squares now reach.
-  left = rect.left - radius
-  var columns = List.filled(rect.width() + 2 * radius, Total {})
-  for y in rect.top - radius..rect.top + radius {
-    invariant columns.size == rect.right - rect.left + 2 * radius
-    invariant are_column_sums(columns, image, left, rect.top - radius, y)
+  left = hull.left - radius
+  var columns = List.filled(hull.width() + 2 * radius, Total {})
+  for y in hull.top - radius..hull.top + radius {
+    invariant columns.size == hull.right - hull.left + 2 * radius
+    invariant are_column_sums(columns, image, left, hull.top - radius, y)
 
     add_row(edit columns, image, left, y)
   }
 
-  var rows = List<List<Pixel>>()
-  for y in rect.top..rect.bottom {
-    invariant columns.size == rect.right - rect.left + 2 * radius
+  var parts = List.filled(rects.size, List<List<Pixel>>())
+  for y in hull.top..hull.bottom {
+    invariant columns.size == hull.right - hull.left + 2 * radius
     invariant are_column_sums(columns, image, left, y - radius, y + radius)
 
-    // The next row to be added is row y.
-    invariant rows.size == y - rect.top
-
-    // Each row so far is a row of the blurred image.
-    invariant every j in 0..rows.size { is_blurred_row(rows[j], image, rect, rect.top + j, radius) }
-
     add_row(edit columns, image, left, y + radius)
-    row = window_means(columns, radius)
-    proof means_are_blurred(row, columns, image, rect, y, radius)
-    rows.push(row)
+    for at, rect in rects {
+      if not rect.top <= y < rect.bottom { continue }
+      reached = columns[rect.left - hull.left..rect.right - hull.left + 2 * radius]
+      row = window_means(reached, radius)
+      proof means_are_blurred(row, reached, image, rect, y, radius)
+      parts[at].push(row)
+    }
+
     drop_row(edit columns, image, left, y - radius)
   }
 
-  Image.from_rows(rect, rows)
+  var images = List<Image>()
+  for at, rows in take parts { images.push(Image.from_rows(rects[at], rows)) }
+  images
+}
+
+pub spec fn is_blur_of(part: Image, image: Image, radius: Size) -> Bool {
+  every channel: Channel, x: Int, y: Int {
+    if part.rect.has(x, y) {
+      part.level(channel, x, y) == box_mean(box_sum(image, channel, x, y, radius), radius)
+    }
+  }
 }
 
 fn add_row(edit columns: [Total], image: Image, left: Int, y: Int) {

@@ -65,6 +65,19 @@ pub fn Image.paste_row(edit self, tile: Image, y: Int) {
   @rows[y - @rect.top][left - @rect.left..right - @rect.left].copy_from(from)
 }
 
+// Returns any rectangle of the plane, with the clear space that it takes in.
+pub fn Image.framed(self, rect: Rect) -> Image {
+  claim result.rect == rect
+  claim every channel: Channel, x: Int, y: Int {
+    if rect.has(x, y) { result.level(channel, x, y) == @level(channel, x, y) }
+  }
+
+  var image = Image.blank(rect)
+  image.paste(self)
+  image
+}
+
+// The same, but quicker, for a rectangle within the image.
 pub fn Image.cropped(self, rect: Rect) -> Image {
   require @rect.contains(rect)
   claim result.rect == rect

@@ -96,7 +96,16 @@ pub fn Region.moved(self, dx: Int, dy: Int) -> Region {
 pub fn Region.grown(self, by: Size) -> Region {
   claim every p: Point { result.has(p.x, p.y) == @is_near(p.x, p.y, by) }
 
-  union_of(@rects.map(rect => Region.of(rect.grown(by))))
+  around(@rects, by)
+}
+
+// Returns the pixels that are at most `radius` to any side of a rectangle.
+pub fn around(rects: [Rect], radius: Size) -> Region {
+  claim every p: Point {
+    result.has(p.x, p.y) == any rect in rects { rect.is_near(p.x, p.y, radius) }
+  }
+
+  union_of(rects.map(rect => Region.of(rect.grown(radius))))
 }
 
 pub fn Region.within(self, bounds: Rect) -> Region {

@@ -1,11 +1,9 @@
 // Carries out a plan. Nodes are computed in the order of their frames, and each one's pixels are
 // kept only until the plan's last request for them, so a long shot doesn't pile up in memory.
-import ./blur { blurred }
 import ./graph { Graph, Node, NodeId }
 import ./image { Image }
 import ./meaning { Footage, always_matches, box_sum_matches, includes, level, matches }
 import ./plan { Need, Request }
-import ./pixel { Channel }
 import ./rect { Rect }
 import ./tiles { Tiles }
 
@@ -56,7 +54,9 @@ pub fn Renderer.render(edit self, request: Request) -> Image {
 
   while @finished.size <= request.node { @finish_next_node() }
 
-  @finished[request.node].read(request.rect, is_last: true)
+  image = @finished[request.node].tiles.gather(request.rect)
+  @finished[request.node].count_read()
+  image
 }
 
 fn Renderer.finish_next_node(edit self) {
@@ -64,71 +64,64 @@ fn Renderer.finish_next_node(edit self) {
 
   id = @finished.size
   need = @needs[id]
-  var images = List<Image>()
-  for at, rect in need.region.rects {
-    invariant images.size == at and every i in 0..at { images[i].rect == need.region.rects[i] }
-
-    is_last = at == need.region.rects.size - 1
-    images.push(compute(@graph.nodes, @footage, edit @finished, id, rect, is_last))
-  }
-
+  images = compute(@graph.nodes, @footage, edit @finished, id, need.region.rects)
   @computed.append(images.map(tile => Request { node: id, rect: tile.rect }))
   @finished.push(Picture { tiles: Tiles(images), reads_left: need.reads })
 }
 
+// Returns a tile for each rectangle.
 fn compute(
   nodes: [Node],
   footage: Footage,
   edit finished: [Picture],
   id: NodeId,
-  rect: Rect,
-  is_last: Bool,
-) -> Image {
+  rects: [Rect],
+) -> List<Image> {
   proved require id < nodes.size and nodes[id].recipe.reads_below(id)
   proved require all_match(finished, nodes, footage)
   claim all_match(finished, nodes, footage)
-  claim result.rect == rect and always_matches(result, nodes, footage, id)
+  claim result.size == rects.size and every at in 0..rects.size {
+    result[at].rect == rects[at] and always_matches(result[at], nodes, footage, id)
+  }
 
+  if rects.is_empty() { return [] }
   match nodes[id].recipe {
     :load(file) => {
-      var tile = Image.blank(rect)
-      tile.paste(footage.get(file) else panic("the plan's files are loaded first"))
-      tile
+      source = footage.get(file) else panic("the plan's files are loaded first")
+      rects.map(rect => source.framed(rect))
     }
-    :shift(input, by) => finished[input].read(rect.moved(-by.x, -by.y), is_last).moved(by.x, by.y)
+    :shift(input, by) => {
+      tiles = finished[input].tiles
+      images = rects.map(rect => tiles.gather(rect.moved(-by.x, -by.y)).moved(by.x, by.y))
+      finished[input].count_read()
+      images
+    }
     :blur(input, radius) => {
-      image = finished[input].read(rect.grown(radius), is_last)
-      tile = blurred(image, rect, radius)
-      prove every whole: Footage, channel: Channel, x: Int, y: Int {
-        if includes(whole, footage) and rect.has(x, y) {
-          tile.level(channel, x, y) == level(nodes, whole, id, channel, x, y)
-        }
-      } by {
-        if includes(whole, footage) and rect.has(x, y) {
-          box_sum_matches(image, nodes, whole, input, channel, x, y, radius)
-        }
-      }
-
-      tile
+      images = finished[input].tiles.blurred(rects, radius)
+      finished[input].count_read()
+      images
     }
     :mask(input, matte) => {
-      image = finished[input].read(rect, is_last)
-      image.masked(finished[matte].read(rect, is_last))
+      images = finished[input].read(rects)
+      mattes = finished[matte].read(rects)
+      List.filled_by(rects.size, at => images[at].masked(mattes[at]))
     }
     :layer(top, bottom) => {
-      image = finished[top].read(rect, is_last)
-      image.over(finished[bottom].read(rect, is_last))
+      above = finished[top].read(rects)
+      below = finished[bottom].read(rects)
+      List.filled_by(rects.size, at => above[at].over(below[at]))
     }
   }
 }
 
-// `is_last` says that the reader won't ask again. Once they've all said so, the pixels are dropped.
-fn Picture.read(edit self, rect: Rect, is_last: Bool) -> Image {
-  claim result.rect == rect and (old @tiles).supply(result, rect)
-  claim @tiles.images == old @tiles.images or @tiles.images.is_empty()
+fn Picture.read(edit self, rects: [Rect]) -> List<Image> {
+  images = rects.map(rect => @tiles.gather(rect))
+  @count_read()
+  images
+}
 
-  image = @tiles.gather(rect)
-  if is_last { @reads_left -= 1 }
+// Drops the pixels if that was their last read.
+fn Picture.count_read(edit self) {
+  @reads_left -= 1
   if @reads_left == 0 { @tiles = Tiles([]) }
-  image
 }

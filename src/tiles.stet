@@ -1,7 +1,10 @@
 // The computed parts of one picture, which may be a great many.
+import arrays
+import ./blur { blurred }
 import ./image { Image }
 import ./pixel { Channel }
-import ./rect { Rect }
+import ./rect { Rect, hull_of }
+import ./region { around }
 
 // It's quicker to look through this many tiles than to index them.
 const few_tiles = 8
@@ -32,6 +35,35 @@ pub fn Tiles.gather(self, rect: Rect) -> Image {
   if corner.rect.contains(rect) { return corner.cropped(rect) }
   var image = Image.blank(rect)
   @fill(edit image, rect)
+  image
+}
+
+// Returns each rectangle of the blurred picture. A wide blur reads far more than a speck or a thin
+// strip holds, so those that read much the same pixels are blurred together.
+pub fn Tiles.blurred(self, rects: [Rect], radius: Size) -> List<Image> {
+  if rects.size == 1 { return @blurred_together(rects, radius) }
+  var done = Map<Rect, Image>()
+  for _, group in rects.group_by(rect => rough_place(rect, 2 * radius + 1)) {
+    for tile in take @blurred_together(group, radius) { done[tile.rect] = tile }
+  }
+
+  rects.map(rect => done.swap_remove(rect) else panic("each rectangle is in one group"))
+}
+
+// Two rectangles only have the same if each of their edges is less than `side` from the other's.
+fn rough_place(rect: Rect, side: Int) -> [Int; 4] {
+  arrays.map([rect.left, rect.top, rect.right, rect.bottom], edge => edge.floor_div(side))
+}
+
+fn Tiles.blurred_together(self, rects: [Rect], radius: Size) -> List<Image> {
+  blurred(@gather_all(around(rects, radius).rects), rects, radius)
+}
+
+// Gathers one or more rectangles into an image that's clear between them.
+fn Tiles.gather_all(self, rects: [Rect]) -> Image {
+  if rects is [only] { return @gather(only) }
+  var image = Image.blank(hull_of(rects) else panic("there's something to gather"))
+  for rect in rects { @fill(edit image, rect) }
   image
 }
 

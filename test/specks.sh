@@ -53,3 +53,4 @@ check_field() {
 check_field 1 1 1 'soft = blur field by 1'
 check_field 2 1 9 'held = hold field frames 2-3'
 check_field 3 9 1 'cut = mask t14 by field'
+check_field 4 1 1 'haze = blur t14 by 200;out = layer field over haze'
