@@ -88,9 +88,15 @@ pub fn blurred(image: Image, rects: [Rect], radius: Size) -> List<Image> {
   for y in hull.top..hull.bottom {
     invariant columns.size == hull.right - hull.left + 2 * radius
     invariant are_column_sums(columns, image, left, y - radius, y + radius)
+    invariant parts.size == rects.size
+      and every i in 0..rects.size { has_rows_above(parts[i], image, rects[i], y, radius) }
 
     add_row(edit columns, image, left, y + radius)
     for at, rect in rects {
+      invariant parts.size == rects.size and every i in 0..rects.size {
+        has_rows_above(parts[i], image, rects[i], if i < at { y + 1 } else { y }, radius)
+      }
+
       if not rect.top <= y < rect.bottom { continue }
       reached = columns[rect.left - hull.left..rect.right - hull.left + 2 * radius]
       row = window_means(reached, radius)
@@ -102,7 +108,14 @@ pub fn blurred(image: Image, rects: [Rect], radius: Size) -> List<Image> {
   }
 
   var images = List<Image>()
-  for at, rows in take parts { images.push(Image.from_rows(rects[at], rows)) }
+  for at, rows in take parts {
+    invariant images.size == at and every i in 0..at {
+      images[i].rect == rects[i] and is_blur_of(images[i], image, radius)
+    }
+
+    images.push(Image.from_rows(rects[at], rows))
+  }
+
   images
 }
 
@@ -192,6 +205,18 @@ spec fn is_blurred_row(row: [Pixel], image: Image, rect: Rect, y: Int, radius: S
       row[i].level(channel) == box_mean(box_sum(image, channel, rect.left + i, y, radius), radius)
     }
   }
+}
+
+// Whether these are all of a rectangle's blurred rows that lie above row y.
+spec fn has_rows_above(
+  rows: [List<Pixel>],
+  image: Image,
+  rect: Rect,
+  y: Int,
+  radius: Size,
+) -> Bool {
+  rows.size == max(min(y, rect.bottom) - rect.top, 0)
+    and every j in 0..rows.size { is_blurred_row(rows[j], image, rect, rect.top + j, radius) }
 }
 
 proof fn means_are_blurred(

@@ -60,6 +60,16 @@ pub fn Image.paste(edit self, tile: Image) {
 
 // Replaces the pixels that the tile lies on in one row.
 pub fn Image.paste_row(edit self, tile: Image, y: Int) {
+  claim @rect == old @rect
+  claim every channel: Channel, i: Int, j: Int {
+    @level(channel, i, j)
+      == if j == y and @rect.has(i, j) and tile.rect.has(i, j) {
+        tile.level(channel, i, j)
+      } else {
+        (old self).level(channel, i, j)
+      }
+  }
+
   (left, right) = (max(@rect.left, tile.rect.left), min(@rect.right, tile.rect.right))
   from = tile.rows[y - tile.rect.top][left - tile.rect.left..right - tile.rect.left]
   @rows[y - @rect.top][left - @rect.left..right - @rect.left].copy_from(from)

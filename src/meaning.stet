@@ -7,6 +7,7 @@ import ./blur { box_mean, box_sum, column_sum }
 import ./graph { Node }
 import ./image { Image }
 import ./pixel { Channel, scaled }
+import ./rect { Point }
 
 // The source images, by the names of their files.
 pub type Footage = Map<Text, Image>

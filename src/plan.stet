@@ -23,10 +23,25 @@ pub fn plan(graph: Graph, requests: [Request]) -> List<Need> {
 
   var needs = List.filled(graph.nodes.size, Need { region: Region(), reads: 0 })
   var asked = List.filled(graph.nodes.size, List<Region>())
-  for request in requests { asked[request.node].push(Region.of(request.rect)) }
+  for at, request in requests {
+    invariant every id in 0..asked.size {
+      every x: Int, y: Int {
+        any_has(asked[id], x, y) == asks_for(requests[..at], id, x, y)
+      }
+    }
+
+    ask(edit asked, request.node, Region.of(request.rect))
+  }
 
   // Readers come after their inputs, so they've all asked for a node by the time that it's reached.
   for reader in reverse 0..graph.nodes.size {
+    invariant every id in 0..needs.size {
+      every x: Int, y: Int {
+        (if id < reader { any_has(asked[id], x, y) } else { needs[id].region.has(x, y) })
+          == (asks_for(requests, id, x, y) or is_read(graph.nodes, needs, reader, id, x, y))
+      }
+    }
+
     regions = replace(edit asked[reader], [])
     needs[reader] = Need { reads: regions.size, region: union_of(regions) }
     pass_back(edit asked, graph.nodes[reader].recipe, needs[reader].region)
@@ -37,16 +52,34 @@ pub fn plan(graph: Graph, requests: [Request]) -> List<Need> {
 
 // Adds what a recipe asks of its inputs, to make a region of its own picture.
 fn pass_back(edit asked: [List<Region>], recipe: Recipe, region: Region) {
+  claim every id in 0..asked.size {
+    every x: Int, y: Int {
+      any_has(asked[id], x, y)
+        == (any_has((old asked)[id], x, y) or region_reads(recipe, region, id, x, y))
+    }
+  }
+
   if region.is_empty() { return }
   match recipe {
     :load(_) => {}
-    :shift(input, by) => asked[input].push(region.moved(-by.x, -by.y))
-    :blur(input, radius) => asked[input].push(region.grown(radius))
+    :shift(input, by) => ask(edit asked, input, region.moved(-by.x, -by.y))
+    :blur(input, radius) => ask(edit asked, input, region.grown(radius))
     :mask(first, second) | :layer(first, second) => {
-      asked[first].push(region)
-      asked[second].push(region)
+      ask(edit asked, first, region)
+      ask(edit asked, second, region)
     }
   }
+}
+
+fn ask(edit asked: [List<Region>], node: NodeId, take region: Region) {
+  claim every id in 0..asked.size {
+    every x: Int, y: Int {
+      any_has(asked[id], x, y)
+        == (any_has((old asked)[id], x, y) or (id == node and (old region).has(x, y)))
+    }
+  }
+
+  asked[node].push(region)
 }
 
 pub spec fn asks_for(requests: [Request], id: Int, x: Int, y: Int) -> Bool {

@@ -82,6 +82,24 @@ pub spec fn are_disjoint(rects: [Rect]) -> Bool {
   }
 }
 
+pub spec fn are_apart(ones: [Rect], others: [Rect]) -> Bool {
+  every one in ones {
+    every other in others { not one.overlaps(other) }
+  }
+}
+
+pub proof fn apart_if_no_pixel_is_shared(ones: [Rect], others: [Rect]) {
+  require every x: Int, y: Int { not (covers(ones, x, y) and covers(others, x, y)) }
+  claim are_apart(ones, others)
+
+  prove every one in ones {
+    every other in others {
+      (x, y) = (max(one.left, other.left), max(one.top, other.top))
+      if one.overlaps(other) { covers(ones, x, y) and covers(others, x, y) }
+    }
+  }
+}
+
 // Returns what's left around the hole, in at most four pieces.
 pub fn Rect.minus(self, hole: Rect) -> List<Rect> {
   claim every x: Int, y: Int { covers(result, x, y) == (@has(x, y) and not hole.has(x, y)) }

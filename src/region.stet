@@ -1,6 +1,6 @@
 // Sets of pixels, kept as rectangles that don't overlap. Two far-apart requests stay two
 // rectangles, so the pixels between them are never computed.
-import ./rect { Point, Rect, are_disjoint, covers, hull_of }
+import ./rect { Point, Rect, apart_if_no_pixel_is_shared, are_apart, are_disjoint, covers, hull_of }
 import ./sweep { covered, uncovered }
 
 // A sweep slows down where its rectangles pile up, as a long pan's do, so it takes at most this
@@ -61,8 +61,25 @@ fn Region.widened(self, other: Region) -> Region {
   claim every x: Int, y: Int { result.has(x, y) == (@has(x, y) or other.has(x, y)) }
 
   reach = (hull_of(other.rects) else return self).grown(1)
-  near = Region.covering(@rects.filter(rect => rect.overlaps(reach)) + other.rects)
-  Region { rects: @rects.filter(rect => not rect.overlaps(reach)) + near.rects }
+  (near, far) = split_at(@rects, reach)
+  recut = Region.covering(near + other.rects)
+  proof apart_if_no_pixel_is_shared(far, recut.rects)
+  Region { rects: far + recut.rects }
+}
+
+// Returns the rectangles that overlap the bounds, and the others.
+fn split_at(rects: [Rect], bounds: Rect) -> (List<Rect>, List<Rect>) {
+  proved require are_disjoint(rects)
+  claim are_disjoint(result.1)
+  claim every x: Int, y: Int {
+    covers(rects, x, y) == (covers(result.0, x, y) or covers(result.1, x, y))
+  }
+
+  claim every x: Int, y: Int {
+    if covers(result.1, x, y) { not bounds.has(x, y) and not covers(result.0, x, y) }
+  }
+
+  (rects.filter(rect => rect.overlaps(bounds)), rects.filter(rect => not rect.overlaps(bounds)))
 }
 
 pub fn union_of(take regions: List<Region>) -> Region {
@@ -71,6 +88,10 @@ pub fn union_of(take regions: List<Region>) -> Region {
   if regions.size <= 1 { return regions.pop() else Region() }
   var joined = List<Region>(), pile = List<Rect>()
   for at, region in take regions {
+    invariant every x: Int, y: Int {
+      (any_has(joined, x, y) or covers(pile, x, y)) == any_has((old regions)[..at], x, y)
+    }
+
     if at > 0 and at % max_pile == 0 {
       joined.push(Region.covering(pile))
       pile.clear()

@@ -1,10 +1,7 @@
 // The computed parts of one picture, which may be a great many.
-import arrays
-import ./blur { blurred }
 import ./image { Image }
 import ./pixel { Channel }
 import ./rect { Rect, hull_of }
-import ./region { around }
 
 // It's quicker to look through this many tiles than to index them.
 const few_tiles = 8
@@ -38,29 +35,10 @@ pub fn Tiles.gather(self, rect: Rect) -> Image {
   image
 }
 
-// Returns each rectangle of the blurred picture. A wide blur reads far more than a speck or a thin
-// strip holds, so those that read much the same pixels are blurred together.
-pub fn Tiles.blurred(self, rects: [Rect], radius: Size) -> List<Image> {
-  if rects.size == 1 { return @blurred_together(rects, radius) }
-  var done = Map<Rect, Image>()
-  for _, group in rects.group_by(rect => rough_place(rect, 2 * radius + 1)) {
-    for tile in take @blurred_together(group, radius) { done[tile.rect] = tile }
-  }
-
-  rects.map(rect => done.swap_remove(rect) else panic("each rectangle is in one group"))
-}
-
-// Two rectangles only have the same if each of their edges is less than `side` from the other's.
-fn rough_place(rect: Rect, side: Int) -> [Int; 4] {
-  arrays.map([rect.left, rect.top, rect.right, rect.bottom], edge => edge.floor_div(side))
-}
-
-fn Tiles.blurred_together(self, rects: [Rect], radius: Size) -> List<Image> {
-  blurred(@gather_all(around(rects, radius).rects), rects, radius)
-}
-
 // Gathers one or more rectangles into an image that's clear between them.
-fn Tiles.gather_all(self, rects: [Rect]) -> Image {
+pub fn Tiles.gather_all(self, rects: [Rect]) -> Image {
+  claim every rect in rects { @supply(result, rect) }
+
   if rects is [only] { return @gather(only) }
   var image = Image.blank(hull_of(rects) else panic("there's something to gather"))
   for rect in rects { @fill(edit image, rect) }
@@ -68,9 +46,27 @@ fn Tiles.gather_all(self, rects: [Rect]) -> Image {
 }
 
 fn Tiles.fill(self, edit image: Image, rect: Rect) {
+  proved require image.rect.contains(rect)
+  claim image.rect == old image.rect
+  claim every x: Int, y: Int {
+    if rect.has(x, y) or @supply_at(old image, x, y) { @supply_at(image, x, y) }
+  }
+
   for y in rect.top..rect.bottom {
+    invariant image.rect == old image.rect
+    invariant every i: Int, j: Int {
+      if (rect.has(i, j) and j < y) or @supply_at(old image, i, j) { @supply_at(image, i, j) }
+    }
+
     var x = rect.left
     while x < rect.right {
+      invariant image.rect == old image.rect
+      invariant every i: Int, j: Int {
+        if (rect.has(i, j) and (j < y or (j == y and i < x))) or @supply_at(old image, i, j) {
+          @supply_at(image, i, j)
+        }
+      }
+
       tile = @images[@find(x, y)]
       image.paste_row(tile, y)
       x = tile.rect.right
@@ -81,15 +77,15 @@ fn Tiles.fill(self, edit image: Image, rect: Rect) {
 // Whether each of the image's pixels in the rectangle is that of a tile.
 pub spec fn Tiles.supply(self, image: Image, rect: Rect) -> Bool {
   every x: Int, y: Int {
-    if rect.has(x, y) {
-      any tile in @images { supplies(tile, image, x, y) }
-    }
+    if rect.has(x, y) { @supply_at(image, x, y) }
   }
 }
 
-spec fn supplies(tile: Image, image: Image, x: Int, y: Int) -> Bool {
-  tile.rect.has(x, y)
-    and every channel: Channel { image.level(channel, x, y) == tile.level(channel, x, y) }
+pub spec fn Tiles.supply_at(self, image: Image, x: Int, y: Int) -> Bool {
+  any tile in @images {
+    tile.rect.has(x, y)
+      and every channel: Channel { image.level(channel, x, y) == tile.level(channel, x, y) }
+  }
 }
 
 // Returns the position of the tile that has this pixel.

@@ -20,14 +20,3 @@ test "a rectangle is pieced together from few tiles or many, however they're cut
   expect image.rect == wanted
   for (x, y) in places(wanted) { expect image.at(x, y) == picture.at(x, y) }
 }
-
-test "scattered parts blur as they would alone, from just the pixels that they reach" (seed: u16) {
-  var rng = random.new(seed)
-  radius = Size(rng.below(5))
-  picture = noise(whole.grown(radius), 1)
-  specks =
-    places(whole).filter(_ => rng.below(9) == 0).map(((x, y)) => Rect.sized(1, 1).moved(x, y))
-  tiles = Tiles(around(specks, radius).rects.map(rect => picture.cropped(rect)))
-  expect tiles.blurred(specks, radius)
-    == specks.flat_map(speck => blurred(picture, [speck], radius))
-}

@@ -11,8 +11,12 @@ pub proof fn box_sum_matches(
   y: Int,
   radius: Size,
 ) {
-  require matches(image, nodes, footage, id)
-  require image.rect.has(x - radius, y - radius), image.rect.has(x + radius, y + radius)
+  require every p: Point {
+    if x - radius <= p.x <= x + radius and y - radius <= p.y <= y + radius {
+      image.level(channel, p.x, p.y) == level(nodes, footage, id, channel, p.x, p.y)
+    }
+  }
+
   claim box_sum(image, channel, x, y, radius) == block_sum(
     nodes,
     footage,
@@ -48,10 +52,13 @@ proof fn block_matches(
   width: Int,
   height: Int,
 ) {
-  require matches(image, nodes, footage, id), width >= 0, height >= 0
-  require image.rect.has(left, top),
-    left + width <= image.rect.right,
-    top + height <= image.rect.bottom
+  require width >= 0, height >= 0
+  require every p: Point {
+    if left <= p.x < left + width and top <= p.y < top + height {
+      image.level(channel, p.x, p.y) == level(nodes, footage, id, channel, p.x, p.y)
+    }
+  }
+
   decreases width
   claim range_list(left, left + width).sum(x => column_sum(image, channel, x, top, top + height))
     == block_sum(nodes, footage, id, channel, left, top, width, height)
@@ -72,8 +79,11 @@ proof fn strip_matches(
   top: Int,
   height: Int,
 ) {
-  require matches(image, nodes, footage, id), height >= 0
-  require image.rect.has(x, top), top + height <= image.rect.bottom
+  require height >= 0
+  require every y in top..top + height {
+    image.level(channel, x, y) == level(nodes, footage, id, channel, x, y)
+  }
+
   decreases height
   claim column_sum(image, channel, x, top, top + height)
     == strip_sum(nodes, footage, id, channel, x, top, height)
