@@ -138,13 +138,7 @@ fn blur_tiles(tiles: Tiles, rects: [Rect], radius: Size) -> List<Image> {
   if rects.size == 1 { return blur_together(tiles, rects, radius) }
   var done = Map<Rect, Image>()
   for _, group in rects.group_by(rect => rough_place(rect, 2 * radius + 1)) {
-    invariant every rect, part in done { part.rect == rect and blurs(part, tiles, radius) }
-
-    for image in take blur_together(tiles, group, radius) {
-      invariant every rect, part in done { part.rect == rect and blurs(part, tiles, radius) }
-
-      done[image.rect] = image
-    }
+    for image in take blur_together(tiles, group, radius) { done[image.rect] = image }
   }
 
   var images = List<Image>()

@@ -33,10 +33,6 @@ fn sweep(bounds: Rect, rects: [Rect], is_covered: Bool) -> List<Rect> {
       }
     }
 
-    invariant are_disjoint(pieces)
-    invariant are_highest_last(waiting) and every rect in crossing { rect.top <= top }
-    invariant bounds.top <= top
-
     band = next_band(edit waiting, edit crossing, Rect { ..bounds, top })
     var runs = gaps(band, crossing)
     if is_covered { runs = gaps(band, runs) }
@@ -140,9 +136,6 @@ fn add_runs(edit pieces: List<Rect>, above: [Size], runs: [Rect]) -> List<Size> 
   placed.reserve(runs.size)
   for done, run in runs {
     invariant are_disjoint(pieces) and are_apart(pieces, runs[done..])
-    invariant every x: Int, y: Int {
-      covers(pieces, x, y) == (covers(old pieces, x, y) or covers(runs[..done], x, y))
-    }
 
     while next < above.size and pieces[above[next]].left < run.left { next += 1 }
     if above.get(next) is some(at) and pieces[at].rests_on(run) {

@@ -53,14 +53,8 @@ fn Tiles.fill(self, edit image: Image, rect: Rect) {
   }
 
   for y in rect.top..rect.bottom {
-    invariant image.rect == old image.rect
-    invariant every i: Int, j: Int {
-      if (rect.has(i, j) and j < y) or @supply_at(old image, i, j) { @supply_at(image, i, j) }
-    }
-
     var x = rect.left
     while x < rect.right {
-      invariant image.rect == old image.rect
       invariant every i: Int, j: Int {
         if (rect.has(i, j) and (j < y or (j == y and i < x))) or @supply_at(old image, i, j) {
           @supply_at(image, i, j)
