@@ -5,9 +5,9 @@ None.
 
 ## Rules that must always hold
 1. A region that I ask for matches the same region of a full render, pixel for pixel.
-2. Every output pixel that an edit alters, whether to the script or to a source, lies within the regions listed.
+2. Every output pixel that an edit alters, whether to the script or to a source, lies within the regions listed, however scattered they are.
 3. A held frame is computed once, however many later frames show it.
-4. Only the frames and rectangles that my request needs are computed.
+4. Only the frames and rectangles that my request needs are computed, however scattered they are.
 5. After an update, the shot's frames are exactly what a fresh render would give, even if an earlier run, with this script or another, was cut short.
 6. My source files are never written to or created, and no file is ever removed.
 7. An intact frame that my edits don't reach is neither computed nor saved again.
@@ -17,9 +17,10 @@ None.
 11. No value that I give for an option is dropped without a word.
 
 ## Other rules
-- Sources are Netpbm files, and a shot's sources have to fit in memory together.
 - `affected` takes a rectangle and only lists what it reaches. `update` finds its own patches in the edited files, so that a mistyped rectangle can't leave stale pixels.
 - The clear space around a source counts as work, so a blur by 5000 of one pixel takes 770 MB, and a fast pan over a still keeps its whole path in memory.
+- A listing's rectangles never overlap within a row of the table, but how its pixels are cut into them isn't fixed.
+- A flag such as `--dry-run` may be given twice, since it has no value to lose.
 - Nobody hostile writes to the output folder.
 - Pixels have 8 bits a channel, with color premultiplied by alpha. Each step rounds to the nearest level, and a matte's brightness rounds down. Deeper sources are scaled to 8 bits as they're read.
 - A PAM is refused if its DEPTH isn't the number of channels that its TUPLTYPE has. With no TUPLTYPE, a depth of 2 or 4 ends with alpha.
@@ -29,7 +30,8 @@ None.
 - `--frames` and `--region` have to lie within the shot, and so do a hold's frames. `--patch` can lie anywhere.
 - `affected` applies a patch to every name of the same file, so it includes a drawing that's a link to the patched one.
 - Only the source files that a request needs have to exist, and they're all read before any frame is saved.
-- A source can't be a link that leaves the script's folder, needed or not, and the output folder can't hold a source at any depth. That includes the file at the end of a source's links, even if that file or the folder doesn't exist yet. A link to a missing file elsewhere in the script's folder is fine until a request needs it. `affected` doesn't follow such a link.
+- A source that links out of the script's folder is never read. It's refused, except that `plan`, and a render that prints and doesn't need it, may accept it.
+- The output folder can't hold a source at any depth. That includes the file at the end of a source's links, even if that file or the folder doesn't exist yet. A link to a missing file elsewhere in the script's folder is fine until a request needs it.
 - An output folder is refused if one of the shot's frames there is a symbolic link. A run also stops if it comes to read or save a record or a region that is one. Hard links are fine, and so are links under other names.
 - A saved region has its rectangle in its name, as in 0004.2x1+2+1.ppm. `update` leaves those alone.
 - The warning about frames that aren't in the shot goes by name alone, so it counts a link or a folder named 0009.ppm, but not 9.ppm, 00009.ppm, 1000000.ppm or a saved region. It goes by the script's `frames` line, whatever `--frames` says, and a run that fails doesn't give it.

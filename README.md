@@ -48,6 +48,10 @@ No file is ever removed, so a shot that's been shortened leaves frames behind. `
 
     pixels: the output folder has frames that aren't in the shot: 1 5-6
 
+Runs that share an output folder wait their turn. If you move, delete or replace the folder during a run, that run puts nothing in whatever now has the name. If it was still waiting or has more to save, it stops with exit code 1:
+
+    pixels: the output folder "out" was moved, deleted or replaced during this run
+
 ## Scripts
 A script has a `size` line, a `frames` line, and then a step on each line. A step can use any above it, and the last is the output. `//` starts a comment. See [demo/shot.comp](demo/shot.comp).
 
@@ -94,6 +98,13 @@ Frames are matched by number and compared by what they're made of, so renaming s
 
 Several edits at once, repainted sources included, are one update. Where they can be explained in more than one way, it may redo as much as the old and new extents of the elements concerned, even if the table allows only a patch for each edit alone. That can happen if one stack of layers has a source renamed or retimed, and a look-alike element added or removed. The frames are right either way.
 
+## Limits
+- Frames replace any files of their names that aren't this script's sources, with no warning, and also with `--step`.
+- A source that follows its format is read as the format says, even if it may have been cut short or mistyped.
+- An update needs about five times the sources' size in memory.
+- `affected` doesn't follow a link to a missing file.
+- A source that links out of the script's folder is never read. `plan`, and a render that prints and doesn't need it, may accept it.
+
 ## What's proved, and what's tested
 [src/full_render.stet](src/full_render.stet) defines each pixel of each frame, straight from the script's steps. The proofs start from a script, options and images that have been read, and stop at the images and regions that are handed over to be saved or printed. They don't say that a run succeeds, or how long it takes.
 
@@ -115,10 +126,11 @@ These are checked as it runs:
 - That each match between an old step and a new one fits what those steps do, before it's relied on.
 - That the record matches its checksum, and each frame its digest. Both are 64-bit hashes, which catch damage and not forgery.
 - That no frame in the output folder is a symbolic link, when a run's turn starts.
+- That `--out` still names the folder that the run locked, when its turn starts and before each save.
 - That all writes stay inside the `--out` folder.
 
 The rest is only tested:
-- Reading scripts, options and images, naming the file that a source has at a frame, and finding the sources that are links to a patched file.
+- Reading scripts, options and images, refusing an option that's given twice, naming the file that a source has at a frame, and finding the sources that are links to a patched file.
 - That `render` loads only the source files that your request needs, and that `update` loads all that a full render needs, to compare them.
 - Writing frames, tables and the record, and so that a recorded frame reads back as it was rendered. A record with any one bit flipped is refused.
 - Following a source's links to a file that doesn't exist yet, so that a run can't create it.
@@ -128,12 +140,24 @@ The rest is only tested:
 - That the patches which `update` finds are small, and number at most 64. The proof only says that they miss no change.
 - That an edit to the script affects no more than the table above says, that a frame which no edit reaches isn't saved again, and which steps are named as changed. The proof only says that no altered pixel is missed.
 - That each command passes these parts the right values, where the list above doesn't say so, and that `render` leaves out no frame.
-- That an update leaves what a fresh render would, even after a kill, a power cut or a failing disk, or beside another run, and that a slower run can't undo it.
+- That an update leaves what a fresh render would, even after a kill, a power cut or a failing disk, or beside another run, and that a slower run can't undo it, even if the output folder is moved, deleted or replaced at any point.
+- That the time for scattered pixels goes by the length of the listing.
 
 All four commands are run on random shots and compared with a slow model, which decides for itself which frames share a picture. The printed tables are read back, and have to hold every altered pixel and just the work that's needed. The edits include paint, alpha alone, a source's size and the script's steps. A second model makes one or two edits to a random script, and works out the most that they may affect.
 
-A nine-step shot of 48 frames at 1920x1080 renders in about 3 seconds and 120 MB. Planning takes about a second for 2,000 frames of crossing pans, and grows with the square of the length when a pan is diagonal.
+## Times
+A nine-step shot of 48 frames at 1920x1080 renders in about 2.5 seconds and 110 MB. Planning 2,000 frames of crossing pans takes a hundredth of a second.
 
-The percentages count pixels, and not time. Painting a wire out of 24 HD frames takes about half the time of a full render, since each frame is still read and saved whole. Each patch has a cost of its own, so that update can take longer than a full render: about twice as long under a blur by 200, and longer too in a shot of 100 frames or more whose pans cross.
+The percentages count pixels, and not time. Painting a wire out of 24 HD frames takes about half the time of a full render, since each frame is still read and saved whole. Under a blur by 200, it takes about a third longer than a full render.
 
-In a 320x180 shot of 100 frames with 100 small moving layers, a full render takes 2.5 seconds, and an update takes 0.15 after one layer is nudged, added or removed. But an edit that moves all 100 leaves hundreds of rectangles in each frame, and its update takes 20 seconds, or a minute if they share one source step. `render` is quicker then.
+Each rectangle has a cost of its own too, of a microsecond or two and about 100 bytes. So a listing that's twice as long takes about twice the time, and an update of widely scattered pixels can take longer than a full render. These are the shots in [test/scattered.sh](test/scattered.sh), in seconds:
+
+| Shot | Full render | Job | Its time | Its dry run or plan |
+|-|-|-|-|-|
+| An HD wall of 64x64 tiles, 24 frames | 0.7 | Painting a scratch out of the tile | 1.3 | 0.3 |
+| 4,096 snowflakes at 1280x720, 48 frames | 0.5 | Changing their speed | 2.2 | 0.3 |
+| | | Printing one pixel of each frame | 0.2 | 0.1 |
+| 100 small moving layers at 320x180, 100 frames | 3 | Moving them all | 2.3 | 0.7 |
+| | | Nudging or removing one | 0.2 | |
+
+`affected` takes under half a second for a small patch of the tile, the flake or the bird. The longest of these listings has 3 million rectangles. An edit below the steps that multiply a picture lists far more if it differs at each frame: making half of the snowflakes drift lists 17 million in just 12 frames, and takes 11 seconds.

@@ -1,4 +1,5 @@
 # Reviews
+The bugs in both reviews of 2027-01-07 have since been fixed, and their questions settled. What the owner chose to keep is under Limits in README.md.
 
 ## 2027-01-07, of commit b51f319
 No wrong pixel, missed region or panic was found. There's one serious bug of speed, and two small ones.

@@ -154,7 +154,7 @@ fn blur_tiles(tiles: Tiles, rects: [Rect], radius: Size) -> List<Image> {
   images
 }
 
-// Two rectangles only have the same if each of their edges is less than `side` from the other's.
+// Rectangles only share a rough place if their matching edges are less than `side` apart.
 fn rough_place(rect: Rect, side: Int) -> [Int; 4] {
   arrays.map([rect.left, rect.top, rect.right, rect.bottom], edge => edge.floor_div(side))
 }

@@ -21,8 +21,7 @@ fn sweep(bounds: Rect, rects: [Rect], is_covered: Bool) -> List<Rect> {
   var waiting = highest_last(rects, bounds), crossing = List<Rect>()
   var pieces = List<Rect>(), above = List<Size>(), top = bounds.top
   while top < bounds.bottom {
-    // The pieces are right above `top`, and the two lists cover all that the rectangles do below
-    // it.
+    // Above `top`, the pieces are finished. Below it, the two lists cover what the rectangles do.
     invariant every x: Int, y: Int {
       covers(pieces, x, y) == (bounds.has(x, y) and y < top and covers(rects, x, y) == is_covered)
     }
