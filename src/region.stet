@@ -1,6 +1,6 @@
 // Sets of pixels, kept as rectangles that don't overlap. Two far-apart requests stay two
 // rectangles, so the pixels between them are never computed.
-import ./rect { Point, Rect, apart_if_no_pixel_is_shared, are_apart, are_disjoint, covers, hull_of }
+import ./rect { Point, Rect, apart_if_no_pixel_is_shared, are_disjoint, covers, hull_of }
 import ./sweep { covered, uncovered }
 
 // A sweep slows down where its rectangles pile up, as a long pan's do, so it takes at most this

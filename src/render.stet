@@ -1,6 +1,5 @@
 // Carries out a plan. Nodes are computed in the order of their frames, and each one's pixels are
 // kept only until the plan's last request for them, so a long shot doesn't pile up in memory.
-import arrays
 import ./blur { blurred, is_blur_of }
 import ./graph { Graph, Node, NodeId }
 import ./image { Image }
@@ -155,8 +154,13 @@ fn blur_tiles(tiles: Tiles, rects: [Rect], radius: Size) -> List<Image> {
 }
 
 // Rectangles only share a rough place if their matching edges are less than `side` apart.
-fn rough_place(rect: Rect, side: Int) -> [Int; 4] {
-  arrays.map([rect.left, rect.top, rect.right, rect.bottom], edge => edge.floor_div(side))
+fn rough_place(rect: Rect, side: Int) -> (Int, Int, Int, Int) {
+  (
+    rect.left.floor_div(side),
+    rect.top.floor_div(side),
+    rect.right.floor_div(side),
+    rect.bottom.floor_div(side),
+  )
 }
 
 fn blur_together(tiles: Tiles, rects: [Rect], radius: Size) -> List<Image> {
