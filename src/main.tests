@@ -1,6 +1,5 @@
 // These tests run the real main on a simulated machine.
 import codec
-import file_details
 import io
 import sim
 import tasks
@@ -9,39 +8,19 @@ import server/scenarios {
   CommandResult, check_concurrent, main_host, read_file_bytes, remove_file, run_command,
   start_command, write_file,
 }
+import ./commands/machine {
+  Saving, expect_fresh_frames, files_in, grays, make_link, printed, refused, rewrite, stat_of,
+  with_no_files,
+}
+import ./commands/shots { render_shot, script_text, update_shot, with_shot, write_still_shot }
 import ./drawings { Drawings, Edit, Place, Side, Stroke, changed_spots }
 import ./image { Image }
 import ./listing
 import ./model { Spot }
 
-const script_text = """
-  size 4x2
-  frames 1-4
-  sky = source sky.pgm
-  dot = source dot#.pgm
-  held = hold dot frames 1-3
-  slid = shift held by 0,1 moving 1,0
-  out = layer slid over sky
-  """
-
-fn with_shot(scene: fn()) {
-  scenarios.run(
-    main,
-    autostart: false,
-    files: [
-      ("shot/a.comp", script_text),
-      ("shot/sky.pgm", "P2 4 2 255  1 2 3 4  5 6 7 8"),
-      ("shot/dot1.pgm", "P2 1 1 255 100"),
-      ("shot/dot4.pgm", "P2 1 1 255 200"),
-    ],
-    scene,
-  )
-}
-
-fn printed(lines: Str) -> CommandResult { CommandResult { stdout: "{lines}\n" } }
-
-fn refused(exit_code: Int, message: Str) -> CommandResult {
-  CommandResult { exit_code, stderr: "pixels: {message}\n" }
+// Runs a scene on a machine that has these files. Only this file can name main.
+pub fn with_files(files: [(Str, [u8])], scene: fn()) {
+  scenarios.run(main, autostart: false, files: files, scene)
 }
 
 test "plan lists what each step needs" with scenarios {
@@ -90,9 +69,7 @@ test "an option with a value is refused if it's given twice, and nothing is made
     result = run_command("{command} {option} {first} {again}")
     expect result.exit_code == 2 and result.stdout == ""
     expect result.stderr.starts_with("pixels: {option} was given twice")
-    for folder in ["out", "one", "two"] {
-      expect main_host().run_function(() => io.stat("./{folder}") catch e { panic("{e}") }) is none
-    }
+    for folder in ["out", "one", "two"] { expect stat_of(folder) is none }
   })
 }
 
@@ -101,12 +78,6 @@ test "a flag has no value to lose, so it may be given twice" with scenarios {
     once = "update shot/a.comp --out out --dry-run"
     expect run_command("{once} --dry-run") == run_command(once)
   })
-}
-
-// The gray levels of a saved frame, row by row.
-fn grays(path: Str) -> List<u8> {
-  image = netpbm.decode(read_file_bytes(path) else panic("{path} wasn't saved"))
-  model.places(image.rect).map(((x, y)) => image.at(x, y).red)
 }
 
 test "render prints a region, and only reads the files that it needs" with scenarios {
@@ -178,12 +149,7 @@ test "a patch also affects the frames whose drawing is a link to the same file" 
   with_shot(() => {
     remove_file("shot/dot4.pgm")
     is_hard = each(false, true)
-    main_host().run_function(() => if is_hard {
-      file_details.make_hard_link("shot/dot1.pgm", "shot/dot4.pgm")
-    } else {
-      file_details.make_symlink("dot1.pgm", "shot/dot4.pgm")
-    })
-
+    make_link("shot/dot4.pgm", if is_hard { "shot/dot1.pgm" } else { "dot1.pgm" }, is_hard)
     listing = run_command("affected shot/a.comp dot --frames {each(1, 4)} --patch 1x1+0+0").stdout
     expect listing.starts_with("""
       affected  frames  rectangles
@@ -193,19 +159,6 @@ test "a patch also affects the frames whose drawing is a link to the same file" 
       out       4       1x1+3+1
       """)
   })
-}
-
-fn render_shot() {
-  expect run_command("render shot/a.comp --out out").exit_code == 0
-}
-
-fn update_shot() -> Text { run_command("update shot/a.comp --out out").stdout }
-
-fn expect_fresh_frames() {
-  expect run_command("render shot/a.comp --out fresh").exit_code == 0
-  for frame in 1..=4 {
-    expect grays("out/000{frame}.ppm") == grays("fresh/000{frame}.ppm")
-  }
 }
 
 test "update finds a changed patch, lists what it affects and redoes that" with scenarios {
@@ -326,7 +279,7 @@ test "frames from a trial render are redone once the trial is undone" with scena
 }
 
 fn with_drawn_shot(shot: model.Shot, scene: fn()) {
-  scenarios.run(main, autostart: false, files: [("shot/a.comp", shot.text())], scene)
+  with_files([("shot/a.comp", shot.text())], scene)
 }
 
 // The table of steps and the count below it have to show just the work that these pixels need.
@@ -573,16 +526,17 @@ fn Displacement.apply(self) {
       :relinked => {
         io.remove("job/out")
         io.make_folders("job/second")
-        file_details.make_symlink("second", "job/out")
       }
     }
   })
+
+  if self == :relinked { make_link("job/out", "second") }
 }
 
 test "a run puts nothing in whatever takes its folder's name, whenever that happens"
     with scenarios {
   set_time_limit(120s)
-  with_shot(() => {
+  with_no_files(() => {
     write_still_shot("1-2")
     displacement = each(Displacement.all)
     if displacement == :relinked {
@@ -646,66 +600,50 @@ test "a run whose folder is moved while it waits saves nothing, even if that now
   })
 }
 
-fn link_frame(frame: Int, target: Int, is_hard: Bool) {
-  (name, target_name) = ("000{frame}.ppm", "000{target}.ppm")
-  remove_file("out/{name}")
-  main_host().run_function(() => if is_hard {
-    file_details.make_hard_link("out/{target_name}", "out/{name}")
-  } else {
-    file_details.make_symlink(system.any_path(target_name), "out/{name}")
-  })
-}
-
-// What a viewer would show for each frame in a folder. Unlike `read_file_bytes`, it follows links.
-fn frames_in(folder: Path) -> List<List<u8>> {
-  main_host()
-    .run_function(
-      () => ["0001.ppm", "0002.ppm", "0003.ppm", "0004.ppm"].map(
-        name => io.read("{folder}/{name}") catch e { panic("{e}") }
-      )
-    )
-}
-
 // Frames 1 to 3 are one held drawing, and frame 4 has another that's just like it.
 fn render_equal_frames() {
   write_file(
     "shot/a.comp",
     "size 1x1\nframes 1-4\ndot = source dot#.pgm\nout = hold dot frames 1-3",
   )
-  write_file("shot/dot4.pgm", "P2 1 1 255 100")
+  for drawing in [1, 4] { write_file("shot/dot{drawing}.pgm", "P2 1 1 255 100") }
   render_shot()
 }
 
 test "an update doesn't alter a frame by way of a link to another" with scenarios {
-  with_shot(() => {
+  with_no_files(() => {
     render_equal_frames()
-    link_frame(4, target: 1, is_hard: false)
+    remove_file("out/0004.ppm")
+    make_link("out/0004.ppm", "0001.ppm")
     write_file("shot/dot1.pgm", "P2 1 1 255 50")
     result = run_command("update shot/a.comp --out out")
-    expect frames_in("out")[3].ends_with([100, 100, 100])
+    expect files_in("out")["0004.ppm"].ends_with([100, 100, 100])
     expect result
       == refused(1, "a frame in the output folder can't be a symbolic link, but 0004.ppm is")
   })
 }
 
 test "however frames are linked, a run gives the right ones or changes none" with scenarios {
-  with_shot(() => {
+  with_no_files(() => {
     render_equal_frames()
     (frame, target, is_hard) = (each(1..=4), each(1..=4), each(false, true))
     if frame == target { return }
-    link_frame(frame, target, is_hard)
+    remove_file("out/000{frame}.ppm")
+    make_link("out/000{frame}.ppm", "{if is_hard { "out/" } else { "" }}000{target}.ppm", is_hard)
     write_file("shot/dot{each(1, 4)}.pgm", "P2 1 1 255 50")
     expect run_command("render shot/a.comp --out fresh").exit_code == 0
-    (before, fresh) = (frames_in("out"), frames_in("fresh"))
+    (before, fresh) = (files_in("out"), files_in("fresh"))
+    var first_redone = before
+    first_redone["0001.ppm"] = fresh["0001.ppm"]
     (command, expected) = each(
       ("update shot/a.comp", fresh),
       ("render shot/a.comp", fresh),
-      ("render shot/a.comp --frames 1", fresh[..1] + before[1..]),
+      ("render shot/a.comp --frames 1", first_redone),
     )
 
     // A save replaces just one of a file's hard links, so those need no refusing.
     exit_code = run_command("{command} --out out").exit_code
-    expect frames_in("out") == if exit_code == 0 { expected } else { before }
+    expect files_in("out") == if exit_code == 0 { expected } else { before }
     expect exit_code == if is_hard { 0 } else { 1 }
   })
 }
@@ -716,7 +654,7 @@ const earlier_record = "83d802944f2feaeb0121e6300d1b8d8367581e73697a65203278310a
   + "415856414c2032353520454e44484452200a6120972232a3a5c88cf0"
 
 test "an update doesn't keep frames that an earlier release rendered differently" with scenarios {
-  with_shot(() => {
+  with_no_files(() => {
     write_file("shot/a.comp", "size 2x1\nframes 1\na = source a")
     write_file("shot/a", "P7 WIDTH 2 HEIGHT 1 DEPTH 1 MAXVAL 255 ENDHDR \na ")
     write_file("out/0001.ppm", "P6\n2 1\n255\n\n\n\naaa")
@@ -730,7 +668,7 @@ test "an update doesn't keep frames that an earlier release rendered differently
 // If this fails, frames that were already rendered may differ from fresh ones. Raise the version,
 // and only then put in the new digest.
 test "the pixels only change along with their version" with scenarios {
-  with_shot(() => {
+  with_no_files(() => {
     noise = List.filled_by(256, i => u8((i * i * 7 + i / 3) % 256))
     pam = "P7\nWIDTH 8\nHEIGHT 8\nDEPTH 4\nMAXVAL 255\nTUPLTYPE RGB_ALPHA\nENDHDR\n"
     write_file("shot/paint.pam", concat([pam, noise]))
@@ -756,20 +694,16 @@ test "the pixels only change along with their version" with scenarios {
         """,
     )
     render_shot()
-    digest = xxh.xxh64(frames_in("out").flat_map(frame => frame))
+    saved = files_in("out")
+    digest = xxh.xxh64([1, 2, 3, 4].flat_map(frame => saved["000{frame}.ppm"]))
     expect (output.pixels_version, digest) == (1, 17735011179984540007)
   })
 }
 
 const leftovers_warning = "pixels: the output folder has frames that aren't in the shot: "
 
-fn write_still_shot(frames: Str) {
-  write_file("s.comp", "size 2x1\nframes {frames}\na = source a.pgm\n")
-  write_file("a.pgm", "P2 2 1 255 10 20\n")
-}
-
 test "frames that a shortened shot leaves behind are kept, with a warning" with scenarios {
-  with_shot(() => {
+  with_no_files(() => {
     write_still_shot("1-6")
     expect run_command("render s.comp --out out").exit_code == 0
     write_still_shot("2-4")
@@ -825,20 +759,12 @@ fn warned_frames(stderr: Str) -> List<Int> {
   frames
 }
 
-table Saving | arguments: Str {
-  render     | "render"
-  one_frame  | "render --frames 3"
-  region     | "render --region 1x1+0+0"
-  update     | "update"
-  dry_run    | "update --dry-run"
-}
-
 test "each run names just the frames in its folder that aren't in the shot, and keeps them" (
   is_there: [Bool; 14],
   saving: Saving,
   has_record: Bool,
 ) with scenarios {
-  with_shot(() => {
+  with_no_files(() => {
     write_still_shot("2-4")
     if has_record { expect run_command("render s.comp --out out").exit_code == 0 }
     var names = List<Text>(), outside = List<Int>()
@@ -865,7 +791,7 @@ fn render_only(file: Str, width: Int, contents: Str) -> CommandResult {
 }
 
 test "a binary image isn't read one sample off after a CR LF" with scenarios {
-  with_shot(() => {
+  with_no_files(() => {
     reason = "its header ends in CR LF, so it's unclear where its pixels start"
     expect render_only("a.pgm", 3, "P5\r\n3 1\r\n255\r\nAB ") == refused(1, "a.pgm: {reason}")
     expect render_only("a.ppm", 1, "P6\r\n1 1\r\n255\r\nAB#") == refused(1, "a.ppm: {reason}")
@@ -873,7 +799,7 @@ test "a binary image isn't read one sample off after a CR LF" with scenarios {
 }
 
 test "a binary image with a CR in its header is read if there's just one way to" with scenarios {
-  with_shot(() => {
+  with_no_files(() => {
     header = "P3\n# frame 1, region 3x1+0+0\n3 1\n255\n"
     expect render_only("a.pgm", 3, "P5\r3 1\r255\r\nAB").stdout
       == "{header}10 10 10  65 65 65  66 66 66\n"
@@ -887,7 +813,7 @@ const misread_record = "83d802944f2feaeb0116bd836e44cafb34581e73697a65203378310a
   + "0a61203d20736f7572636520616241614f503520332031203235350d0a41422009f297131941e3b1"
 
 test "frames from a source that was misread are redone once it's mended" with scenarios {
-  with_shot(() => {
+  with_no_files(() => {
     write_file("shot/a.comp", "size 3x1\nframes 1\na = source a")
     write_file("shot/a", "P5 3 1 255\nAB ")
     write_file("out/0001.ppm", "P6\n3 1\n255\n\n\n\nAAABBB")
@@ -897,18 +823,13 @@ test "frames from a source that was misread are redone once it's mended" with sc
   })
 }
 
-fn make_link(name: Str, target: Str) {
-  main_host()
-    .run_function(() => file_details.make_symlink(system.any_path(target), system.any_path(name)))
-}
-
 fn write_two_drawing_shot() {
   write_file("s.comp", "size 1x1\nframes 1-2\na = source c/#.pgm")
   write_file("c/1.pgm", "P2 1 1 255 9")
 }
 
 test "a render doesn't create a source by way of a link to a missing frame" with scenarios {
-  with_shot(() => {
+  with_no_files(() => {
     write_two_drawing_shot()
     make_link("c/2.pgm", "../out/0001.ppm")
     expect run_command("render s.comp --frames 1 --out out")
@@ -949,7 +870,7 @@ test "a missing source is refused if, and only if, its links lead into the outpu
   saving: Saving,
   has_folder: Bool,
 ) with scenarios {
-  with_shot(() => {
+  with_no_files(() => {
     // No command needs drawing 2, since drawing 1 is held.
     write_file("s.comp", "size 2x1\nframes 1-3\na = source c/#.pgm\nb = hold a frames 1-3")
     write_file("c/1.pgm", "P2 1 1 255 9")
@@ -964,7 +885,7 @@ test "a missing source is refused if, and only if, its links lead into the outpu
 
     make_link("c/2.pgm", "../{name}")
     result = run_command("{saving.arguments} s.comp --out out")
-    expect main_host().run_function(() => io.stat("c/2.pgm") catch e { panic("{e}") }) is none
+    expect stat_of("c/2.pgm") is none
     if end.is_in_output {
       expect result
         == refused(1, "the output folder mustn't hold a source, but it would hold c/2.pgm")
@@ -1007,19 +928,8 @@ fn render_bird_shot() {
   expect run_command("render s.comp --out out").exit_code == 0
 }
 
-fn rewrite(words: Str, instead: Str) {
-  text = scenarios.read_file("s.comp") else panic("there's no script")
-  expect text.contains(words)
-  write_file("s.comp", text.replace(words, instead))
-}
-
-fn expect_fresh_bird() {
-  expect run_command("render s.comp --out fresh").exit_code == 0
-  expect frames_in("out") == frames_in("fresh")
-}
-
 test "each of a night's edits to the script redoes only what it reaches" with scenarios {
-  with_shot(() => {
+  with_no_files(() => {
     render_bird_shot()
     rewrite("held by 0,0", "held by 4,0")
     expect run_command("update s.comp --out out") == printed("""
@@ -1200,18 +1110,15 @@ test "each of a night's edits to the script redoes only what it reaches" with sc
 
       This takes 430 of the 862 pixels that a full render computes (49.9%).
       """)
-    expect_fresh_bird()
-    expect grays("out/0005.ppm") == grays("fresh/0005.ppm")
+    expect_fresh_frames("s.comp", last_frame: 5)
   })
 }
 
 // A save makes a new file, so this is the same only for a frame that wasn't saved again.
-fn inode_of(frame: Int) -> Int? {
-  main_host().run_function(() => (io.stat("out/000{frame}.ppm") catch e { panic("{e}") })?.inode)
-}
+fn inode_of(frame: Int) -> Int? { stat_of("out/000{frame}.ppm")?.inode }
 
 test "a frame that an edit to the script doesn't reach isn't saved again" with scenarios {
-  with_shot(() => {
+  with_no_files(() => {
     render_bird_shot()
     inodes = List.filled_by(4, at => inode_of(at + 1))
     rewrite("1-4 every 2", "1-2")
@@ -1248,9 +1155,7 @@ const glow_script = """
   final = layer seen over sky
   """
 
-fn with_glow_script(scene: fn()) {
-  scenarios.run(main, autostart: false, files: [("s.comp", glow_script)], scene)
-}
+fn with_glow_script(scene: fn()) { with_files([("s.comp", glow_script)], scene) }
 
 test "plan --step lists and counts the work for just that step" with scenarios {
   with_glow_script(() => {
@@ -1283,7 +1188,7 @@ test "a name that isn't a step is a wrong option, and no folder is made for it" 
     name = each("halo", "Glow", "glo", "size", "sky.pgm", "3")
     expect run_command("{each("plan", "render", "render --out look")} s.comp --step {name}")
       == refused(2, "the script has no step named {name}")
-    expect main_host().run_function(() => io.stat("look") catch e { panic("{e}") }) is none
+    expect stat_of("look") is none
   })
 }
 
@@ -1372,15 +1277,6 @@ test "a step's region is saved under the usual name" with scenarios {
       }
 
     expect grays("look/0004.2x1+1+0.ppm") == [30, 30]
-  })
-}
-
-// The contents of each file in a folder, by its name.
-fn files_in(folder: Path) -> Map<Text, List<u8>> {
-  main_host().run_function(() => {
-    Map.of(io.list_names(folder), name => (name, io.read("{folder}/{name}"))) catch e {
-      panic("{e}")
-    }
   })
 }
 

@@ -1,0 +1,38 @@
+// The small shots that tests of several subjects use.
+import server/scenarios { run_command, write_file }
+import ../main { with_files }
+
+pub const script_text = """
+  size 4x2
+  frames 1-4
+  sky = source sky.pgm
+  dot = source dot#.pgm
+  held = hold dot frames 1-3
+  slid = shift held by 0,1 moving 1,0
+  out = layer slid over sky
+  """
+
+// A dot slides over a sky. Its script is shot/a.comp.
+pub fn with_shot(scene: fn()) {
+  with_files(
+    [
+      ("shot/a.comp", script_text),
+      ("shot/sky.pgm", "P2 4 2 255  1 2 3 4  5 6 7 8"),
+      ("shot/dot1.pgm", "P2 1 1 255 100"),
+      ("shot/dot4.pgm", "P2 1 1 255 200"),
+    ],
+    scene,
+  )
+}
+
+pub fn render_shot() {
+  expect run_command("render shot/a.comp --out out").exit_code == 0
+}
+
+pub fn update_shot() -> Text { run_command("update shot/a.comp --out out").stdout }
+
+// One still of two pixels. Its script is s.comp.
+pub fn write_still_shot(frames: Str) {
+  write_file("s.comp", "size 2x1\nframes {frames}\na = source a.pgm\n")
+  write_file("a.pgm", "P2 2 1 255 10 20\n")
+}
