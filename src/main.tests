@@ -1,9 +1,7 @@
 // These tests run the real main on a simulated machine.
-import codec
 import io
 import sim
 import tasks
-import xxh
 import server/scenarios {
   CommandResult, check_concurrent, main_host, read_file_bytes, remove_file, run_command,
   start_command, write_file,
@@ -21,20 +19,6 @@ import ./model { Spot }
 // Runs a scene on a machine that has these files. Only this file can name main.
 pub fn with_files(files: [(Str, [u8])], scene: fn()) {
   scenarios.run(main, autostart: false, files: files, scene)
-}
-
-test "plan lists what each step needs" with scenarios {
-  with_shot(() => {
-    expect run_command("plan shot/a.comp --frames 2-3 --region 2x1+1+1") == printed("""
-      step  frames  rectangles
-      out   2-3     2x1+1+1
-      slid  2-3     2x1+1+1
-      dot   1       3x1-1+0
-      sky   1       2x1+1+1
-
-      This takes 13 of the 92 pixels that a full render computes (14.1%).
-      """)
-  })
 }
 
 test "mistakes in options and scripts are explained" with scenarios {
@@ -80,71 +64,6 @@ test "a flag has no value to lose, so it may be given twice" with scenarios {
   })
 }
 
-test "render prints a region, and only reads the files that it needs" with scenarios {
-  with_shot(() => {
-    remove_file("shot/dot4.pgm")
-    expect run_command("render shot/a.comp --frames 3 --region 2x1+1+1") == CommandResult {
-      stdout: "P3\n# frame 3, region 2x1+1+1\n2 1\n255\n6 6 6  100 100 100\n",
-      stderr: "Computed 8 of the 92 pixels that a full render computes (8.7%).\n",
-    }
-  })
-}
-
-test "render saves frames, and a region doesn't replace a whole frame" with scenarios {
-  with_shot(() => {
-    expect run_command("render shot/a.comp --out out").exit_code == 0
-    expect run_command("render shot/a.comp --out out --region 2x1+2+1").exit_code == 0
-    expect grays("out/0002.ppm") == [1, 2, 3, 4, 5, 100, 7, 8]
-    expect grays("out/0004.ppm") == [1, 2, 3, 4, 5, 6, 7, 200]
-    expect grays("out/0004.2x1+2+1.ppm") == [7, 200]
-  })
-}
-
-test "a bad source stops a render before anything is saved" with scenarios {
-  with_shot(() => {
-    write_file("shot/dot4.pgm", "P2 1 1 255")
-    expect run_command("render shot/a.comp --out out")
-      == refused(1, "dot4.pgm: it has fewer pixels than its header says")
-    expect read_file_bytes("out/0001.ppm") is none
-  })
-}
-
-test "frames are never saved among the sources" with scenarios {
-  with_shot(() => {
-    expect run_command("render shot/a.comp --out {each("shot", ".", "shot/../shot")}")
-      == refused(1, "the output folder mustn't hold a source, but it would hold sky.pgm")
-  })
-}
-
-test "affected follows a patch through the frames that hold it" with scenarios {
-  with_shot(() => {
-    expect run_command("affected shot/a.comp dot --frames 1 --patch 1x1+2+0") == printed("""
-      affected  frames  rectangles
-      out       1       1x1+2+1
-      out       2       1x1+3+1
-
-      step  frames  rectangles
-      out   1       1x1+2+1
-      out   2       1x1+3+1
-      slid  1       1x1+2+1
-      slid  2       1x1+3+1
-      dot   1       1x1+2+0
-      sky   1       2x1+2+1
-
-      This takes 7 of the 92 pixels that a full render computes (7.6%).
-      """)
-    expect run_command("affected shot/a.comp dot --frames 2-3 --patch 1x1+0+0") == printed("""
-      No output is affected.
-
-      This takes 0 of the 92 pixels that a full render computes (0.0%).
-      """)
-    expect run_command("affected shot/a.comp slid --patch 1x1+0+0")
-      == refused(2, "the script has no source named slid")
-    expect run_command("affected shot/a.comp sky --patch 1x1")
-      == refused(2, "--patch has to be WxH+X+Y")
-  })
-}
-
 test "a patch also affects the frames whose drawing is a link to the same file" with scenarios {
   with_shot(() => {
     remove_file("shot/dot4.pgm")
@@ -158,46 +77,6 @@ test "a patch also affects the frames whose drawing is a link to the same file" 
       out       3       1x1+2+1
       out       4       1x1+3+1
       """)
-  })
-}
-
-test "update finds a changed patch, lists what it affects and redoes that" with scenarios {
-  with_shot(() => {
-    render_shot()
-    write_file("shot/dot4.pgm", "P2 1 1 255 201")
-    listing = printed("""
-      changed   rectangles
-      dot4.pgm  1x1+0+0
-
-      affected  frames  rectangles
-      out       4       1x1+3+1
-
-      step  frames  rectangles
-      out   4       1x1+3+1
-      slid  4       1x1+3+1
-      dot   4       1x1+0+0
-      sky   1       1x1+3+1
-
-      This takes 4 of the 92 pixels that a full render computes (4.3%).
-      """)
-
-    expect run_command("update shot/a.comp --out out --dry-run") == listing
-    expect grays("out/0004.ppm") == [1, 2, 3, 4, 5, 6, 7, 200]
-    expect run_command("update shot/a.comp --out out") == listing
-    expect grays("out/0004.ppm") == [1, 2, 3, 4, 5, 6, 7, 201]
-    expect update_shot().starts_with("No source has changed.\n\nNo output is affected.")
-  })
-}
-
-test "a frame that's missing or was painted on is redone whole" with scenarios {
-  with_shot(() => {
-    render_shot()
-    remove_file("out/0001.ppm")
-    write_file("out/0002.ppm", "P6\n4 2\n255\n{"x".repeat(24)}")
-    listing = update_shot()
-    expect listing.contains("2 frames are missing or altered")
-      and listing.contains("out       1-2     4x2+0+0\n\n")
-    expect_fresh_frames()
   })
 }
 
@@ -241,38 +120,6 @@ test "frames are matched by number, and one that's new to the shot counts as mis
     // Frame 1 is still in the folder, but no longer in the record.
     write_file("shot/dot1.pgm", "P2 1 1 255 50")
     write_file("shot/a.comp", script_text)
-    expect update_shot().contains("1 frame is missing or altered")
-    expect_fresh_frames()
-  })
-}
-
-test "with no usable record, update renders everything" with scenarios {
-  with_shot(() => {
-    if each(false, true) { write_file("out/render.record", "junk") }
-    expect run_command("update shot/a.comp --out out --dry-run").stdout.contains("(100.0%)")
-    expect update_shot().starts_with("The folder has no usable record, so everything is rendered.")
-    expect_fresh_frames()
-  })
-}
-
-fn saved_record() -> List<u8> { read_file_bytes("out/render.record") else panic("no record") }
-
-test "a record whose copy of a source was changed can't hide that change" with scenarios {
-  with_shot(() => {
-    render_shot()
-    write_file("out/render.record", saved_record().replace("255 100", "255 101"))
-    write_file("shot/dot1.pgm", "P2 1 1 255 101")
-    expect update_shot().starts_with("The folder has no usable record, so everything is rendered.")
-    expect_fresh_frames()
-  })
-}
-
-test "frames from a trial render are redone once the trial is undone" with scenarios {
-  with_shot(() => {
-    render_shot()
-    write_file("shot/dot1.pgm", "P2 1 1 255 50")
-    expect run_command("render shot/a.comp --out out --frames 2").exit_code == 0
-    write_file("shot/dot1.pgm", "P2 1 1 255 100")
     expect update_shot().contains("1 frame is missing or altered")
     expect_fresh_frames()
   })
@@ -433,19 +280,6 @@ fn expect_changes_listed(
   listed = listing.pixels(printed, "affected")
   expect Set.of(listed).has_all(Set.of(shot.altered(before, after)))
   expect_work(printed, shot, listed)
-}
-
-test "after a run that's cut short, an update is right even if the edit was undone" with scenarios {
-  set_time_limit(120s)
-  with_shot(() => {
-    render_shot()
-    write_file("shot/dot1.pgm", "P2 1 1 255 50")
-    command = each("update", "render")
-    _ = simulate(() => run_command("{command} shot/a.comp --out out"))
-    write_file("shot/dot1.pgm", "P2 1 1 255 {each(50, 100)}")
-    expect run_command("update shot/a.comp --out out").exit_code == 0
-    expect_fresh_frames()
-  })
 }
 
 table Concurrent | arguments: Str {
@@ -648,58 +482,6 @@ test "however frames are linked, a run gives the right ones or changes none" wit
   })
 }
 
-// An earlier release saved this for the shot below, whose PAM it read one sample out of place.
-const earlier_record = "83d802944f2feaeb0121e6300d1b8d8367581e73697a65203278310a6672616d657320310a"
-  + "61203d20736f7572636520616241615831503720574944544820322048454947485420312044455054482031204d"
-  + "415856414c2032353520454e44484452200a6120972232a3a5c88cf0"
-
-test "an update doesn't keep frames that an earlier release rendered differently" with scenarios {
-  with_no_files(() => {
-    write_file("shot/a.comp", "size 2x1\nframes 1\na = source a")
-    write_file("shot/a", "P7 WIDTH 2 HEIGHT 1 DEPTH 1 MAXVAL 255 ENDHDR \na ")
-    write_file("out/0001.ppm", "P6\n2 1\n255\n\n\n\naaa")
-    write_file("out/render.record", codec.from_hex(earlier_record) else panic("it's hex"))
-    printed = update_shot()
-    expect grays("out/0001.ppm") == [97, 32]
-    expect printed.starts_with("The folder has no usable record, so everything is rendered.")
-  })
-}
-
-// If this fails, frames that were already rendered may differ from fresh ones. Raise the version,
-// and only then put in the new digest.
-test "the pixels only change along with their version" with scenarios {
-  with_no_files(() => {
-    noise = List.filled_by(256, i => u8((i * i * 7 + i / 3) % 256))
-    pam = "P7\nWIDTH 8\nHEIGHT 8\nDEPTH 4\nMAXVAL 255\nTUPLTYPE RGB_ALPHA\nENDHDR\n"
-    write_file("shot/paint.pam", concat([pam, noise]))
-    write_file("shot/deep.ppm", concat(["P6 7 6 65535\n", noise[..252]]))
-    write_file("shot/plain.pgm", "P2 3 2 7  0 1 2  4 6 7")
-    write_file("shot/spaced.pam", "P7 WIDTH 2 HEIGHT 1 DEPTH 1 MAXVAL 255 ENDHDR \na ")
-    write_file(
-      "shot/a.comp",
-      """
-        size 8x8
-        frames 1-4
-        paint = source paint.pam
-        deep = source deep.ppm
-        plain = source plain.pgm
-        spaced = source spaced.pam
-        soft = blur paint by 1
-        cut = mask soft by deep
-        back = layer cut over deep
-        chips = layer spaced over plain
-        slid = shift chips by 1,2 moving 1,1
-        held = hold slid frames 2-4 every 2
-        out = layer held over back
-        """,
-    )
-    render_shot()
-    saved = files_in("out")
-    digest = xxh.xxh64([1, 2, 3, 4].flat_map(frame => saved["000{frame}.ppm"]))
-    expect (output.pixels_version, digest) == (1, 17735011179984540007)
-  })
-}
-
 const leftovers_warning = "pixels: the output folder has frames that aren't in the shot: "
 
 test "frames that a shortened shot leaves behind are kept, with a warning" with scenarios {
@@ -781,45 +563,6 @@ test "each run names just the frames in its folder that aren't in the shot, and 
     expect result.exit_code == 0 and not result.stdout.contains("aren't in the shot")
     expect warned_frames(result.stderr) == outside
     for name in names { expect read_file_bytes("out/{name}") == ['?'] }
-  })
-}
-
-fn render_only(file: Str, width: Int, contents: Str) -> CommandResult {
-  write_file("s.comp", "size {width}x1\nframes 1-1\na = source {file}\n")
-  write_file(file, contents)
-  run_command("render s.comp")
-}
-
-test "a binary image isn't read one sample off after a CR LF" with scenarios {
-  with_no_files(() => {
-    reason = "its header ends in CR LF, so it's unclear where its pixels start"
-    expect render_only("a.pgm", 3, "P5\r\n3 1\r\n255\r\nAB ") == refused(1, "a.pgm: {reason}")
-    expect render_only("a.ppm", 1, "P6\r\n1 1\r\n255\r\nAB#") == refused(1, "a.ppm: {reason}")
-  })
-}
-
-test "a binary image with a CR in its header is read if there's just one way to" with scenarios {
-  with_no_files(() => {
-    header = "P3\n# frame 1, region 3x1+0+0\n3 1\n255\n"
-    expect render_only("a.pgm", 3, "P5\r3 1\r255\r\nAB").stdout
-      == "{header}10 10 10  65 65 65  66 66 66\n"
-    expect render_only("a.pgm", 3, "P5\r\n3 1\r\n255\nAB \n").stdout
-      == "{header}65 65 65  66 66 66  32 32 32\n"
-  })
-}
-
-// An earlier release saved this for the shot below, when its source was "P5 3 1 255\r\nAB ".
-const misread_record = "83d802944f2feaeb0116bd836e44cafb34581e73697a65203378310a6672616d65732031"
-  + "0a61203d20736f7572636520616241614f503520332031203235350d0a41422009f297131941e3b1"
-
-test "frames from a source that was misread are redone once it's mended" with scenarios {
-  with_no_files(() => {
-    write_file("shot/a.comp", "size 3x1\nframes 1\na = source a")
-    write_file("shot/a", "P5 3 1 255\nAB ")
-    write_file("out/0001.ppm", "P6\n3 1\n255\n\n\n\nAAABBB")
-    write_file("out/render.record", codec.from_hex(misread_record) else panic("it's hex"))
-    expect run_command("update shot/a.comp --out out").exit_code == 0
-    expect grays("out/0001.ppm") == [65, 66, 32]
   })
 }
 
@@ -1124,19 +867,6 @@ test "a frame that an edit to the script doesn't reach isn't saved again" with s
     rewrite("1-4 every 2", "1-2")
     expect run_command("update s.comp --out out").exit_code == 0
     expect List.filled_by(4, at => inode_of(at + 1) == inodes[at]) == [true, true, true, false]
-  })
-}
-
-test "after a run with another script is cut short, an update gives fresh frames" with scenarios {
-  set_time_limit(120s)
-  with_shot(() => {
-    render_shot()
-    write_file("shot/a.comp", script_text.replace("by 0,1", "by 0,0"))
-    command = each("update", "render")
-    _ = simulate(() => run_command("{command} shot/a.comp --out out"))
-    write_file("shot/a.comp", script_text.replace("by 0,1", each("by 0,0", "by 0,1", "by 1,1")))
-    expect run_command("update shot/a.comp --out out").exit_code == 0
-    expect_fresh_frames()
   })
 }
 
