@@ -1,15 +1,8 @@
-// These tests run the real main on a simulated machine.
-import sim
-import tasks
-import server/scenarios {
-  CommandResult, check_concurrent, main_host, read_file_bytes, remove_file, run_command,
-  start_command, write_file,
-}
-import ./commands/machine {
-  Saving, expect_fresh_frames, files_in, grays, make_link, printed, refused, rewrite, stat_of,
-  with_no_files,
-}
-import ./commands/shots { render_shot, script_text, update_shot, with_shot, write_still_shot }
+// The tests of the command line. Those of each other subject have a file in commands/. They all run
+// the real main on a simulated machine.
+import server/scenarios { run_command, write_file }
+import ./commands/machine { refused, stat_of }
+import ./commands/shots { with_shot }
 
 // Runs a scene on a machine that has these files. Only this file can name main.
 pub fn with_files(files: [(Str, [u8])], scene: fn()) {
@@ -56,365 +49,5 @@ test "a flag has no value to lose, so it may be given twice" with scenarios {
   with_shot(() => {
     once = "update shot/a.comp --out out --dry-run"
     expect run_command("{once} --dry-run") == run_command(once)
-  })
-}
-
-test "a new comment changes nothing, and a new size changes everything" with scenarios {
-  with_shot(() => {
-    render_shot()
-    write_file("shot/a.comp", "// Final.\n{script_text}")
-    expect update_shot().contains("(0.0%)")
-    write_file("shot/a.comp", "{script_text}\nsoft = blur out by 1")
-    expect update_shot().starts_with("The script has changed: soft\n\n")
-    expect_fresh_frames()
-    write_file("shot/a.comp", script_text.replace("4x2", "3x2"))
-    expect update_shot().starts_with("The script has changed, so everything is rendered.")
-    expect_fresh_frames()
-  })
-}
-
-test "frames are matched by number, and one that's new to the shot counts as missing"
-    with scenarios {
-  with_shot(() => {
-    render_shot()
-    write_file("shot/dot2.pgm", "P2 1 1 255 100")
-    remove_file("shot/dot1.pgm")
-    write_file("shot/a.comp", script_text.replace("frames 1-", "frames 2-"))
-    result = run_command("update shot/a.comp --out out")
-    expect result.stderr == "{leftovers_warning}1\n"
-    expect result.stdout.starts_with("""
-      The script has changed: held
-
-      No source has changed.
-
-      affected  frames  rectangles
-      out       2       2x1+0+1
-      out       3       2x1+1+1
-      out       4       2x1+2+1
-
-      step
-      """)
-    expect grays("out/0002.ppm") == [1, 2, 3, 4, 100, 6, 7, 8]
-
-    // Frame 1 is still in the folder, but no longer in the record.
-    write_file("shot/dot1.pgm", "P2 1 1 255 50")
-    write_file("shot/a.comp", script_text)
-    expect update_shot().contains("1 frame is missing or altered")
-    expect_fresh_frames()
-  })
-}
-
-const leftovers_warning = "pixels: the output folder has frames that aren't in the shot: "
-
-test "frames that a shortened shot leaves behind are kept, with a warning" with scenarios {
-  with_no_files(() => {
-    write_still_shot("1-6")
-    expect run_command("render s.comp --out out").exit_code == 0
-    write_still_shot("2-4")
-    expect run_command("render s.comp --out out") == CommandResult {
-      stderr: "Computed 2 of the 2 pixels that a full render computes (100.0%).\n"
-        + "{leftovers_warning}1 5-6\n",
-    }
-
-    for name in ["0007", "12000", "9", "00009", "0008.1x1+0+0"] {
-      write_file("out/{name}.ppm", "P3 1 1 255 1 1 1\n")
-    }
-
-    expect run_command("update s.comp --out out{each("", " --dry-run")}") == CommandResult {
-      stdout: "No source has changed.\n\nNo output is affected.\n\n"
-        + "This takes 0 of the 2 pixels that a full render computes (0.0%).\n",
-      stderr: "{leftovers_warning}1 5-7 12000\n",
-    }
-
-    expect grays("out/0006.ppm") == [10, 20]
-  })
-}
-
-test "the warning goes by the script's frames, and needs no record" with scenarios {
-  with_shot(() => {
-    for name in ["0000", "0002", "0010"] { write_file("out/{name}.ppm", "P3 1 1 255 1 1 1\n") }
-    result = run_command("render shot/a.comp --frames 3 --out out")
-    expect result.exit_code == 0 and result.stdout == ""
-    expect result.stderr.ends_with("\n{leftovers_warning}0 10\n")
-  })
-}
-
-// These lie on both sides of each point where a frame's name gets longer.
-const frame_numbers = [0, 1, 2, 3, 4, 5, 6, 9_998, 9_999, 10_000, 10_001, 99_999, 100_000, 999_999]
-
-const other_names = [
-  "9.ppm", "00009.ppm", "010000.ppm", "1000000.ppm", "+009.ppm", "-009.ppm", "0009.PPM", "0009.pgm",
-  "0009", ".ppm", "0009.ppm.bak", "0009.ppm.ppm", "0009.1x1+0+0.ppm", "a0009.ppm",
-]
-
-// Reads the warning back as a user would. Its runs have to rise, with a gap between each two.
-fn warned_frames(stderr: Str) -> List<Int> {
-  lines = stderr.lines().filter(line => not line.starts_with("Computed "))
-  var frames = List<Int>()
-  if lines.is_empty() { return frames }
-  expect lines.size == 1 and lines[0].starts_with(leftovers_warning)
-  for range in lines[0].trim_prefix(leftovers_warning).split(' ') {
-    ends = range.split('-').map(end => end.to_int() else panic("{end} isn't a frame"))
-    expect ends.size == 1 or (ends.size == 2 and ends[0] < ends[1])
-    expect frames.all(earlier => earlier + 1 < ends[0])
-    for frame in ends[0]..=ends[ends.size - 1] { frames.push(frame) }
-  }
-
-  frames
-}
-
-test "each run names just the frames in its folder that aren't in the shot, and keeps them" (
-  is_there: [Bool; 14],
-  saving: Saving,
-  has_record: Bool,
-) with scenarios {
-  with_no_files(() => {
-    write_still_shot("2-4")
-    if has_record { expect run_command("render s.comp --out out").exit_code == 0 }
-    var names = List<Text>(), outside = List<Int>()
-    for at, frame in frame_numbers {
-      if not is_there[at] { continue }
-      names.push(other_names[at])
-      if 2 <= frame <= 4 { continue }
-      names.push("{"{frame}".pad_start(4, '0')}.ppm")
-      outside.push(frame)
-    }
-
-    for name in names { write_file("out/{name}", "?") }
-    result = run_command("{saving.arguments} s.comp --out out")
-    expect result.exit_code == 0 and not result.stdout.contains("aren't in the shot")
-    expect warned_frames(result.stderr) == outside
-    for name in names { expect read_file_bytes("out/{name}") == ['?'] }
-  })
-}
-
-const bird_script = """
-  size 12x3
-  frames 1-4
-  bg = source bg.pgm
-  cels = source cel/#.pam
-  held = hold cels frames 1-4 every 2
-  bird = shift held by 0,0
-  matte = source matte.pgm
-  window = shift matte by 0,0
-  seen = mask bird by window
-  final = layer seen over bg
-  """
-
-// A full-frame cel that's clear but for two gray pixels, at (1, 1) and (2, 1).
-fn write_cel(frame: Int, left: u8, right: u8) {
-  header = "P7\nWIDTH 12\nHEIGHT 3\nDEPTH 2\nMAXVAL 100\nTUPLTYPE GRAYSCALE_ALPHA\nENDHDR\n"
-  var samples = List.filled(72, u8(0))
-  samples[26..30].copy_from([left, 100, right, 100])
-  write_file("cel/{frame}.pam", concat([header, samples]))
-}
-
-fn render_bird_shot() {
-  write_file("s.comp", bird_script)
-  write_file("bg.pgm", "P2 12 3 255\n{"50 ".repeat(36)}")
-  write_file("matte.pgm", "P2 12 3 255\n{"255 255 255 255 255 255 255 255 0 0 0 0\n".repeat(3)}")
-  write_cel(1, 100, 100)
-  write_cel(2, 100, 80)
-  write_cel(3, 60, 100)
-  write_cel(4, 60, 40)
-  expect run_command("render s.comp --out out").exit_code == 0
-}
-
-test "each of a night's edits to the script redoes only what it reaches" with scenarios {
-  with_no_files(() => {
-    render_bird_shot()
-    rewrite("held by 0,0", "held by 4,0")
-    expect run_command("update s.comp --out out") == printed("""
-      The script has changed: bird
-
-      No source has changed.
-
-      affected  frames  rectangles
-      final     1-4     2x1+1+1 2x1+5+1
-
-      step    frames  rectangles
-      final   1, 3    2x1+1+1 2x1+5+1
-      seen    1, 3    2x1+1+1 2x1+5+1
-      window  1       2x1+1+1 2x1+5+1
-      matte   1       2x1+1+1 2x1+5+1
-      bird    1, 3    2x1+1+1 2x1+5+1
-      cels    1, 3    2x1-3+1 2x1+1+1
-      bg      1       2x1+1+1 2x1+5+1
-
-      This takes 44 of the 396 pixels that a full render computes (11.1%).
-      """)
-
-    rewrite("bg = source bg.pgm\n", "")
-    rewrite("final =", "sky = source bg.pgm\nspare = blur sky by 3\nfinal =")
-    rewrite("over bg", "over sky")
-    expect run_command("update s.comp --out out") == printed("""
-      The script has changed: sky spare final
-
-      No source has changed.
-
-      No output is affected.
-
-      This takes 0 of the 396 pixels that a full render computes (0.0%).
-      """)
-
-    rewrite("1-4 every 2", "1-2")
-    expect run_command("update s.comp --out out") == printed("""
-      The script has changed: held
-
-      No source has changed.
-
-      affected  frames  rectangles
-      final     4       1x1+6+1
-
-      step    frames  rectangles
-      final   4       1x1+6+1
-      sky     1       1x1+6+1
-      seen    4       1x1+6+1
-      window  1       1x1+6+1
-      matte   1       1x1+6+1
-      bird    4       1x1+6+1
-      cels    4       1x1+2+1
-
-      This takes 7 of the 540 pixels that a full render computes (1.3%).
-      """)
-
-    rewrite("bg.pgm", "bg_v2.pgm")
-    write_file("bg_v2.pgm", "P2 12 3 255\n{"50 ".repeat(10)}90 {"50 ".repeat(25)}")
-    if each(false, true) { remove_file("bg.pgm") }
-    write_cel(3, 80, 100)
-    expect run_command("update s.comp --out out") == printed("""
-      The script has changed: sky
-
-      changed    rectangles
-      cel/3.pam  1x1+1+1
-
-      affected  frames  rectangles
-      final     1-2     1x1+10+0
-      final     3       1x1+10+0 1x1+5+1
-      final     4       1x1+10+0
-
-      step    frames  rectangles
-      final   1       1x1+10+0
-      final   3       1x1+10+0 1x1+5+1
-      final   4       1x1+10+0
-      sky     1       1x1+10+0 1x1+5+1
-      seen    1       1x1+10+0
-      seen    3       1x1+10+0 1x1+5+1
-      seen    4       1x1+10+0
-      window  1       1x1+10+0 1x1+5+1
-      matte   1       1x1+10+0 1x1+5+1
-      bird    1       1x1+10+0
-      bird    3       1x1+10+0 1x1+5+1
-      bird    4       1x1+10+0
-      cels    1       1x1+6+0
-      cels    3       1x1+6+0 1x1+1+1
-      cels    4       1x1+6+0
-
-      This takes 22 of the 540 pixels that a full render computes (4.1%).
-      """)
-
-    rewrite("final =", "lamp = source lamp.pgm\nglow = blur lamp by 1\nfinal =")
-    rewrite("seen over sky", "seen over lit")
-    rewrite("final =", "placed = shift glow by 9,1\nlit = layer placed over sky\nfinal =")
-    write_file("lamp.pgm", "P2 1 1 255\n255\n")
-    expect run_command("update s.comp --out out") == printed("""
-      The script has changed: lamp glow placed lit final
-
-      No source has changed.
-
-      affected  frames  rectangles
-      final     1-4     3x3+8+0
-
-      step    frames  rectangles
-      final   1, 3    3x3+8+0
-      final   4       3x3+8+0
-      lit     1       3x3+8+0
-      placed  1       3x3+8+0
-      glow    1       3x3-1-1
-      lamp    1       5x5-2-2
-      sky     1       3x3+8+0
-      seen    1, 3    3x3+8+0
-      seen    4       3x3+8+0
-      window  1       3x3+8+0
-      matte   1       3x3+8+0
-      bird    1, 3    3x3+8+0
-      bird    4       3x3+8+0
-      cels    1, 3    3x3+4+0
-      cels    4       3x3+4+0
-
-      This takes 187 of the 718 pixels that a full render computes (26.0%).
-      """)
-
-    rewrite("matte by 0,0", "matte by -6,0")
-    expect run_command("update s.comp --out out --dry-run") == printed("""
-      The script has changed: window
-
-      No source has changed.
-
-      affected  frames  rectangles
-      final     1-4     2x1+5+1
-
-      step    frames  rectangles
-      final   1, 3    2x1+5+1
-      final   4       2x1+5+1
-      lit     1       2x1+5+1
-      placed  1       2x1+5+1
-      glow    1       2x1-4+0
-      lamp    1       4x3-5-1
-      sky     1       2x1+5+1
-      seen    1, 3    2x1+5+1
-      seen    4       2x1+5+1
-      window  1       2x1+5+1
-      matte   1       2x1+11+1
-      bird    1, 3    2x1+5+1
-      bird    4       2x1+5+1
-      cels    1, 3    2x1+1+1
-      cels    4       2x1+1+1
-
-      This takes 48 of the 718 pixels that a full render computes (6.7%).
-      """)
-
-    rewrite("matte by -6,0", "matte by 0,0")
-    rewrite("frames 1-4", "frames 1-5")
-    write_cel(5, 40, 40)
-    expect run_command("update s.comp --out out") == printed("""
-      The script has changed.
-
-      No source has changed.
-
-      1 frame is missing or altered, and so rendered whole.
-
-      affected  frames  rectangles
-      final     5       12x3+0+0
-
-      step    frames  rectangles
-      final   5       12x3+0+0
-      lit     1       12x3+0+0
-      placed  1       12x3+0+0
-      glow    1       12x3-9-1
-      lamp    1       14x5-10-2
-      sky     1       12x3+0+0
-      seen    5       12x3+0+0
-      window  1       12x3+0+0
-      matte   1       12x3+0+0
-      bird    5       12x3+0+0
-      cels    5       12x3-4+0
-
-      This takes 430 of the 862 pixels that a full render computes (49.9%).
-      """)
-    expect_fresh_frames("s.comp", last_frame: 5)
-  })
-}
-
-// A save makes a new file, so this is the same only for a frame that wasn't saved again.
-fn inode_of(frame: Int) -> Int? { stat_of("out/000{frame}.ppm")?.inode }
-
-test "a frame that an edit to the script doesn't reach isn't saved again" with scenarios {
-  with_no_files(() => {
-    render_bird_shot()
-    inodes = List.filled_by(4, at => inode_of(at + 1))
-    rewrite("1-4 every 2", "1-2")
-    expect run_command("update s.comp --out out").exit_code == 0
-    expect List.filled_by(4, at => inode_of(at + 1) == inodes[at]) == [true, true, true, false]
   })
 }
