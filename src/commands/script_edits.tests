@@ -1,5 +1,5 @@
 // Updates after the script has changed.
-import server/scenarios { remove_file, run_command, write_file }
+import server/scenarios { CommandResult, remove_file, run_command, write_file }
 import ./leftovers { leftovers_warning }
 import ./machine { expect_fresh_frames, grays, printed, rewrite, stat_of, with_no_files }
 import ./shots { render_shot, script_text, update_shot, with_shot }
@@ -94,11 +94,54 @@ test "a frame that an edit to the script doesn't reach isn't saved again" with s
   })
 }
 
-test "each of a night's edits to the script redoes only what it reaches" with scenarios {
+// A night's edits to the bird shot, in the order that they're made.
+type NightEdit = move_bird | rename_sky | retime_hold | new_takes | add_lamp | try_matte | add_frame
+
+fn NightEdit.make(self) {
+  match self {
+    :move_bird => rewrite("held by 0,0", "held by 4,0")
+    :rename_sky => {
+      rewrite("bg = source bg.pgm\n", "")
+      rewrite("final =", "sky = source bg.pgm\nspare = blur sky by 3\nfinal =")
+      rewrite("over bg", "over sky")
+    }
+    :retime_hold => rewrite("1-4 every 2", "1-2")
+    :new_takes => {
+      rewrite("bg.pgm", "bg_v2.pgm")
+      write_file("bg_v2.pgm", "P2 12 3 255\n{"50 ".repeat(10)}90 {"50 ".repeat(25)}")
+      if each(false, true) { remove_file("bg.pgm") }
+      write_cel(3, 80, 100)
+    }
+    :add_lamp => {
+      rewrite("final =", "lamp = source lamp.pgm\nglow = blur lamp by 1\nfinal =")
+      rewrite("seen over sky", "seen over lit")
+      rewrite("final =", "placed = shift glow by 9,1\nlit = layer placed over sky\nfinal =")
+      write_file("lamp.pgm", "P2 1 1 255\n255\n")
+    }
+    :try_matte => rewrite("matte by 0,0", "matte by -6,0")
+    :add_frame => {
+      rewrite("matte by -6,0", "matte by 0,0")
+      rewrite("frames 1-4", "frames 1-5")
+      write_cel(5, 40, 40)
+    }
+  }
+}
+
+// Makes the night's edits as far as this one, with an update after each, and returns the last
+// update's result. The matte is only tried in a dry run, and the next edit puts it back.
+fn update_after(latest: NightEdit) -> CommandResult {
+  render_bird_shot()
+  results = NightEdit.all[..Int(latest) + 1].map(change => {
+    change.make()
+    run_command("update s.comp --out out{if change == :try_matte { " --dry-run" } else { "" }}")
+  })
+
+  results[Int(latest)]
+}
+
+test "moving an element redoes its old and new extents" with scenarios {
   with_no_files(() => {
-    render_bird_shot()
-    rewrite("held by 0,0", "held by 4,0")
-    expect run_command("update s.comp --out out") == printed("""
+    expect update_after(:move_bird) == printed("""
       The script has changed: bird
 
       No source has changed.
@@ -117,11 +160,13 @@ test "each of a night's edits to the script redoes only what it reaches" with sc
 
       This takes 44 of the 396 pixels that a full render computes (11.1%).
       """)
+    expect_fresh_frames("s.comp")
+  })
+}
 
-    rewrite("bg = source bg.pgm\n", "")
-    rewrite("final =", "sky = source bg.pgm\nspare = blur sky by 3\nfinal =")
-    rewrite("over bg", "over sky")
-    expect run_command("update s.comp --out out") == printed("""
+test "renaming and reordering steps, and adding an unused one, redo nothing" with scenarios {
+  with_no_files(() => {
+    expect update_after(:rename_sky) == printed("""
       The script has changed: sky spare final
 
       No source has changed.
@@ -130,9 +175,13 @@ test "each of a night's edits to the script redoes only what it reaches" with sc
 
       This takes 0 of the 396 pixels that a full render computes (0.0%).
       """)
+    expect_fresh_frames("s.comp")
+  })
+}
 
-    rewrite("1-4 every 2", "1-2")
-    expect run_command("update s.comp --out out") == printed("""
+test "retiming a hold redoes the patch in which its drawings differ" with scenarios {
+  with_no_files(() => {
+    expect update_after(:retime_hold) == printed("""
       The script has changed: held
 
       No source has changed.
@@ -151,12 +200,14 @@ test "each of a night's edits to the script redoes only what it reaches" with sc
 
       This takes 7 of the 540 pixels that a full render computes (1.3%).
       """)
+    expect_fresh_frames("s.comp")
+  })
+}
 
-    rewrite("bg.pgm", "bg_v2.pgm")
-    write_file("bg_v2.pgm", "P2 12 3 255\n{"50 ".repeat(10)}90 {"50 ".repeat(25)}")
-    if each(false, true) { remove_file("bg.pgm") }
-    write_cel(3, 80, 100)
-    expect run_command("update s.comp --out out") == printed("""
+test "naming another file and repainting a cel are one update, even if the old file is gone"
+    with scenarios {
+  with_no_files(() => {
+    expect update_after(:new_takes) == printed("""
       The script has changed: sky
 
       changed    rectangles
@@ -186,12 +237,13 @@ test "each of a night's edits to the script redoes only what it reaches" with sc
 
       This takes 22 of the 540 pixels that a full render computes (4.1%).
       """)
+    expect_fresh_frames("s.comp")
+  })
+}
 
-    rewrite("final =", "lamp = source lamp.pgm\nglow = blur lamp by 1\nfinal =")
-    rewrite("seen over sky", "seen over lit")
-    rewrite("final =", "placed = shift glow by 9,1\nlit = layer placed over sky\nfinal =")
-    write_file("lamp.pgm", "P2 1 1 255\n255\n")
-    expect run_command("update s.comp --out out") == printed("""
+test "adding an element redoes its extent" with scenarios {
+  with_no_files(() => {
+    expect update_after(:add_lamp) == printed("""
       The script has changed: lamp glow placed lit final
 
       No source has changed.
@@ -218,9 +270,13 @@ test "each of a night's edits to the script redoes only what it reaches" with sc
 
       This takes 187 of the 718 pixels that a full render computes (26.0%).
       """)
+    expect_fresh_frames("s.comp")
+  })
+}
 
-    rewrite("matte by 0,0", "matte by -6,0")
-    expect run_command("update s.comp --out out --dry-run") == printed("""
+test "moving a matte only reaches the extent of what it masks" with scenarios {
+  with_no_files(() => {
+    expect update_after(:try_matte) == printed("""
       The script has changed: window
 
       No source has changed.
@@ -247,11 +303,12 @@ test "each of a night's edits to the script redoes only what it reaches" with sc
 
       This takes 48 of the 718 pixels that a full render computes (6.7%).
       """)
+  })
+}
 
-    rewrite("matte by -6,0", "matte by 0,0")
-    rewrite("frames 1-4", "frames 1-5")
-    write_cel(5, 40, 40)
-    expect run_command("update s.comp --out out") == printed("""
+test "a longer shot renders just its new frame" with scenarios {
+  with_no_files(() => {
+    expect update_after(:add_frame) == printed("""
       The script has changed.
 
       No source has changed.
