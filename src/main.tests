@@ -1,8 +1,8 @@
 // The tests of the command line. Those of each other subject have a file in commands/. They all run
 // the real main on a simulated machine.
 import server/scenarios { run_command, write_file }
-import ./commands/machine { refused, stat_of }
-import ./commands/shots { with_shot }
+import ./commands/machine { refused, stat_of, with_no_files }
+import ./commands/shots { with_shot, write_pan_script }
 
 // Runs a scene on a machine that has these files. Only this file can name main.
 pub fn with_files(files: [(Str, [u8])], scene: fn()) {
@@ -18,6 +18,14 @@ test "mistakes in options and scripts are explained" with scenarios {
     expect run_command("plan b.comp") == refused(1, "\"b.comp\": no such file or folder")
     write_file("b.comp", "size 1x1\nframes 1\na = blur b by 1")
     expect run_command("plan b.comp") == refused(1, "b.comp:3: no step above this line is named b")
+  })
+}
+
+test "a region that runs past the frame's edge is refused" with scenarios {
+  with_no_files(() => {
+    write_pan_script()
+    expect run_command("plan s.comp --region 2x1+7+0")
+      == refused(2, "--region has to be WxH+X+Y, within 8x4+0+0")
   })
 }
 

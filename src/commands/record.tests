@@ -4,7 +4,7 @@ import xxh
 import server/scenarios { read_file_bytes, run_command, write_file }
 import ../output
 import ./machine { expect_fresh_frames, files_in, grays, with_no_files }
-import ./shots { render_shot, update_shot, with_shot }
+import ./shots { render_shot, update_shot, with_shot, write_still_shot }
 
 test "with no usable record, update renders everything" with scenarios {
   with_shot(() => {
@@ -24,6 +24,26 @@ test "a record whose copy of a source was changed can't hide that change" with s
     write_file("shot/dot1.pgm", "P2 1 1 255 101")
     expect update_shot().starts_with("The folder has no usable record, so everything is rendered.")
     expect_fresh_frames()
+  })
+}
+
+// This was saved for the still shot at `pixels_version` 1. Users' folders have records like it.
+const kept_record = "83d802944f2feaeb025a2a51820b9f4f285a2a51820b9f4f28582573697a65203278310a6672"
+  + "616d657320312d320a61203d20736f7572636520612e70676d0a6245612e70676d51503220322031203235352031"
+  + "302032300a74d13fe477701960"
+
+test "an update keeps the frames of an earlier release that rendered them the same" with scenarios {
+  with_no_files(() => {
+    write_still_shot("1-2")
+    for name in ["0001.ppm", "0002.ppm"] {
+      write_file("out/{name}", concat(["P6\n2 1\n255\n", [10, 10, 10, 20, 20, 20]]))
+    }
+
+    write_file("out/render.record", codec.from_hex(kept_record) else panic("it's hex"))
+    saved = files_in("out")
+    printed = run_command("update s.comp --out out").stdout
+    expect printed.starts_with("No source has changed.\n\nNo output is affected.")
+    expect files_in("out") == saved
   })
 }
 

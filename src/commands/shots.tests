@@ -36,3 +36,18 @@ pub fn write_still_shot(frames: Str) {
   write_file("s.comp", "size 2x1\nframes {frames}\na = source a.pgm\n")
   write_file("a.pgm", "P2 2 1 255 10 20\n")
 }
+
+// Cels that are held, blurred and panned. Its script is s.comp, and it has no sources on disk.
+pub fn write_pan_script() {
+  write_file(
+    "s.comp",
+    """
+      size 8x4
+      frames 1-4
+      cels = source cel/#.pgm
+      held = hold cels frames 1-4 every 2
+      soft = blur held by 1
+      final = shift soft by 0,0 moving 1,0
+      """,
+  )
+}

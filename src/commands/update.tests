@@ -1,8 +1,8 @@
 // Updates after a source or a frame has changed, or a run was cut short.
 import server/scenarios { remove_file, run_command, write_file }
 import ../listing
-import ./machine { expect_fresh_frames, grays, printed }
-import ./shots { render_shot, script_text, update_shot, with_shot }
+import ./machine { expect_fresh_frames, files_in, grays, printed, rewrite, stat_of, with_no_files }
+import ./shots { render_shot, script_text, update_shot, with_shot, write_still_shot }
 
 test "update finds a changed patch, lists what it affects and redoes that" with scenarios {
   with_shot(() => {
@@ -29,6 +29,64 @@ test "update finds a changed patch, lists what it affects and redoes that" with 
     expect run_command("update shot/a.comp --out out") == listing
     expect grays("out/0004.ppm") == [1, 2, 3, 4, 5, 6, 7, 201]
     expect update_shot().starts_with("No source has changed.\n\nNo output is affected.")
+  })
+}
+
+test "an update makes its folder, a dry run leaves that alone, and a new size redoes it"
+    with scenarios {
+  with_no_files(() => {
+    write_still_shot("1-2")
+    expect run_command("update s.comp --out out") == printed("""
+      The folder has no usable record, so everything is rendered.
+
+      affected  frames  rectangles
+      a         1-2     2x1+0+0
+
+      step  frames  rectangles
+      a     1       2x1+0+0
+
+      This takes 2 of the 2 pixels that a full render computes (100.0%).
+      """)
+    saved = files_in("out")
+    expect saved.keys() == ["0001.ppm", "0002.ppm", "render.record"]
+
+    write_file("a.pgm", "P2 2 1 255\n10 30\n")
+    expect run_command("update s.comp --out out --dry-run --dry-run") == printed("""
+      changed  rectangles
+      a.pgm    1x1+1+0
+
+      affected  frames  rectangles
+      a         1-2     1x1+1+0
+
+      step  frames  rectangles
+      a     1       1x1+1+0
+
+      This takes 1 of the 2 pixels that a full render computes (50.0%).
+      """)
+    expect files_in("out") == saved
+
+    rewrite("2x1", "3x1")
+    expect run_command("update s.comp --out out") == printed("""
+      The script has changed, so everything is rendered.
+
+      affected  frames  rectangles
+      a         1-2     3x1+0+0
+
+      step  frames  rectangles
+      a     1       3x1+0+0
+
+      This takes 3 of the 3 pixels that a full render computes (100.0%).
+      """)
+    expect files_in("out").keys() == saved.keys()
+    expect_fresh_frames("s.comp", last_frame: 2)
+  })
+}
+
+test "a dry run with no folder lists a first update, and makes none" with scenarios {
+  with_shot(() => {
+    listed = run_command("update shot/a.comp --out out --dry-run")
+    expect stat_of("out") is none
+    expect listed.exit_code == 0 and listed == run_command("update shot/a.comp --out out")
   })
 }
 
