@@ -9,6 +9,7 @@ import ./netpbm
 import ./notation { Frame, Frames, rect_text }
 import ./rect { Rect }
 import ./shot { BadInput, Shot, SourceFiles }
+import ./source_guard { is_outside, keep_sources_out }
 
 // Says that this script and these sources give frames with these digests, in order. That stays true
 // whatever happens to the folder, so a frame that still has its digest is safe to build on.
@@ -97,22 +98,14 @@ pub fn OutputFolder.open(turn: Turn, shot: Shot) -> OutputFolder {
   OutputFolder { turn, canvas: shot.script.canvas }
 }
 
-// Refuses a folder that holds any source, or would if it existed, since a frame could replace or
-// create it. Also refuses one in which a frame is a symbolic link, since saving another frame could
-// change what that one shows.
+// Refuses a folder that holds a source. Also refuses one in which a frame is a symbolic link, since
+// saving another frame could change what that one shows.
 pub fn check_folder(path: Path, shot: Shot) {
   claim if succeeds {
     every node in shot.graph.nodes { is_outside(node, path) }
   }
 
-  for node in shot.graph.nodes {
-    :load(file) = node.recipe else continue
-    if io.is_within(shot.source_path(file), path)
-        or (shot.link_destination(file) is some(destination) and io.is_within(destination, path)) {
-      fail BadInput { message: "the output folder mustn't hold a source, but it would hold {file}" }
-    }
-  }
-
+  keep_sources_out(path, shot)
   for frame in shot.script.frames.list() { refuse_link(path, frame_name(frame)) }
 }
 
@@ -122,23 +115,6 @@ fn refuse_link(folder: Path, name: Str) {
       message: "a frame in the output folder can't be a symbolic link, but {name} is",
     }
   }
-}
-
-// Whether the node's file, if it has one, has been found to lie outside the folder, and so has the
-// place that its links lead to.
-spec fn is_outside(node: Node, folder: Path) -> Bool {
-  if node.recipe is :load(file) {
-    (any Shot.source_path(_, name) returned source { name == file and was_outside(source, folder) })
-      and any Shot.link_destination(_, name) returned found {
-        name == file and if found is some(destination) { was_outside(destination, folder) }
-      }
-  } else {
-    true
-  }
-}
-
-spec fn was_outside(path: Path, folder: Path) -> Bool {
-  any io.is_within(inner, outer) returned false { inner == path and outer == folder }
 }
 
 pub fn OutputFolder.name(self) -> Text { @turn.path.display() }

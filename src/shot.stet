@@ -1,5 +1,4 @@
 // A script on disk, and the source files beside it. This module only ever reads.
-import file_details
 import io
 import system
 import ./affected { Patches, affected, differ_only_in }
@@ -24,7 +23,7 @@ pub type Shot {
   pub readonly text: Text,
   pub readonly script: Script,
   pub readonly graph: Graph,
-  folder: Path,
+  pub readonly folder: Path,
 }
   claim @graph.unrolls(@script)
 
@@ -161,46 +160,6 @@ pub spec fn Shot.shows_in(self, regions: [Region], id: Int, x: Int, y: Int) -> B
 pub fn Shot.source_path(self, file: Str) -> Path {
   @folder.inside(file) else fail BadInput { message: "{file} isn't within the script's folder" }
 }
-
-// The system gives up on a path after this many, and takes them for a loop.
-const max_links = 40
-
-// Returns where a source leads, or none if there's no symbolic link on the way. Unlike the system,
-// this follows a link whose target is missing, since a run might be about to make that.
-pub fn Shot.link_destination(self, file: Str) -> Path? {
-  var start = @folder.display(), passed = List<Text>(), ahead = names_in(file), links = 0
-  while ahead.pop() is some(name) {
-    // No name in `passed` is a link, so ".." just undoes the last.
-    if name == ".." {
-      if passed.pop() is none { start.add("/..") }
-      continue
-    }
-
-    passed.push(name)
-    path = joined(start, passed)
-    if file_details.metadata(path, follow: false)?.kind != :link { continue }
-    _ = passed.pop()
-    links += 1
-    if links > max_links { fail io.error(@source_path(file), :invalid) }
-    target = system.decode_file_name(file_details.link_target(path))
-    if target.starts_with("/") {
-      start = "/"
-      passed = []
-    }
-
-    ahead.append(names_in(target))
-  }
-
-  if links == 0 { none } else { joined(start, passed) }
-}
-
-// The first name comes last, ready to be popped.
-fn names_in(path: Str) -> List<Text> {
-  path.split('/').filter(name => name is not "" | ".").map(name => Text(name)).reversed()
-}
-
-// A link can lead anywhere. Such a path is only looked up, and never opened.
-fn joined(start: Str, names: [Text]) -> Path { system.any_path("{start}/{names.join("/")}") }
 
 // Puts a patch on the file that a source has at each of these frames.
 pub fn Shot.patches(self, pattern: Str, frames: Frames, patch: Rect) -> Patches {
