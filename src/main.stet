@@ -7,8 +7,9 @@ import ./image { Image }
 import ./meaning { Footage, includes }
 import ./notation { Frame, Frames, frames_text, rect_text, runs_text }
 import ./netpbm
-import ./output { Digest, OutputFolder, Record, Turn, check_folder }
+import ./output { OutputFolder, Turn, check_folder }
 import ./plan { Need }
+import ./record { Digest, Record }
 import ./rect { Rect }
 import ./render { Renderer }
 import ./report

@@ -1,30 +1,15 @@
 // The folder that frames are saved in. No other module writes files.
-import bytes { Bytes }
 import file_details
 import io
-import xxh
-import ./graph { Node }
 import ./image { Image }
 import ./netpbm
 import ./notation { Frame, Frames, rect_text }
+import ./record { Digest, Record, decode_record, digest_of, encode_record }
 import ./rect { Rect }
-import ./shot { BadInput, Shot, SourceFiles }
+import ./shot { BadInput, Shot }
 import ./source_guard { is_outside, keep_sources_out }
 
-// Says that this script and these sources give frames with these digests, in order. That stays true
-// whatever happens to the folder, so a frame that still has its digest is safe to build on.
-pub data Record { script: Text, sources: SourceFiles, digests: List<Digest> }
-
-Record is Bytes { is_saved = true }
-
-pub type Digest = u64
-
-// Raise this whenever the same script and sources would give different pixels. It seeds the
-// record's checksum, so no release builds on frames that it would have rendered differently.
-pub const pixels_version: u64 = 1
-
 const record_name = "render.record"
-const checksum_size = 8
 
 // A run's turn at its output folder. The folder is held open, and every read and save goes through
 // it, since its name may come to mean another folder, where it's another run's turn.
@@ -122,13 +107,13 @@ pub fn OutputFolder.name(self) -> Text { @turn.path.display() }
 pub fn OutputFolder.save(self, frame: Frame, image: Image) -> Digest {
   contents = netpbm.encode(image)
   @turn.save(frame_name(frame, if image.rect == @canvas { none } else { image.rect }), contents)
-  xxh.xxh64(contents)
+  digest_of(contents)
 }
 
 // Returns none if the frame is missing, or isn't the one that has this digest.
 pub fn OutputFolder.read_intact(self, frame: Frame, digest: Digest) -> List<u8>? {
   contents = try @turn.read(frame_name(frame))
-  if xxh.xxh64(contents) == digest { contents } else { none }
+  if digest_of(contents) == digest { contents } else { none }
 }
 
 // Returns the whole frames that are in the folder but not in the shot, in rising order.
@@ -143,23 +128,6 @@ pub fn OutputFolder.save_record(self, record: Record) {
 
 // Returns none if the record is missing, damaged or of another `pixels_version`.
 pub fn OutputFolder.read_record(self) -> Record? { decode_record(try @turn.read(record_name)) }
-
-// A record ends with a checksum. Damage to its copy of a source would usually still decode, and
-// could then hide an edit to that source.
-fn encode_record(record: Record) -> List<u8> {
-  var contents = bytes.encode(record)
-  contents.put_le64(checksum(contents))
-  contents
-}
-
-fn decode_record(contents: [u8]) -> Record? {
-  end = contents.size - checksum_size
-  saved = try contents.le64(end)
-  if saved != checksum(contents[..end]) { return none }
-  bytes.try_decode<Record>(contents[..end])
-}
-
-fn checksum(contents: [u8]) -> u64 { xxh.xxh64(contents, seed: pixels_version) }
 
 // A part of a frame has its rectangle in its name, so that it can't be taken for the whole.
 fn frame_name(frame: Frame, part: Rect? = none) -> Text {

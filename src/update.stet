@@ -7,10 +7,11 @@ import ./image { Image }
 import ./meaning { Footage, level }
 import ./netpbm
 import ./notation { Frame }
-import ./output { Digest, OutputFolder, Record }
+import ./output { OutputFolder }
 import ./parse { parse, rewritten_steps }
 import ./pixel { Channel }
 import ./plan { Need, Request }
+import ./record { Digest, Record }
 import ./rect { covers }
 import ./region { Region }
 import ./render { Renderer }

@@ -2,7 +2,7 @@
 import codec
 import xxh
 import server/scenarios { read_file_bytes, run_command, write_file }
-import ../output
+import ../record { pixels_version }
 import ./machine { expect_fresh_frames, files_in, grays, with_no_files }
 import ./shots { render_shot, update_shot, with_shot, write_still_shot }
 
@@ -110,6 +110,6 @@ test "the pixels only change along with their version" with scenarios {
     render_shot()
     saved = files_in("out")
     digest = xxh.xxh64([1, 2, 3, 4].flat_map(frame => saved["000{frame}.ppm"]))
-    expect (output.pixels_version, digest) == (1, 17735011179984540007)
+    expect (pixels_version, digest) == (1, 17735011179984540007)
   })
 }
