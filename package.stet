@@ -2,7 +2,7 @@ stet 55 sha384:26ddffcae810c9e652173bd82c143449b901fbec22662ef3d37be99e9c436ea6b
 
 // All that this program may access. If its code needs more, stet check says what to add.
 limits src/main.stet
-  // Sources lie beside the script, which no argument names. Shot.source_path keeps them in its folder.
+  // Sources lie beside the script, which no argument names. Project.source_path keeps them in its folder.
   may read anything
   may edit $--out
   only src/output may use io.Folder.save, io.Folder.open_or_create

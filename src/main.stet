@@ -9,12 +9,13 @@ import ./notation { Frame, Frames, frames_text, rect_text, runs_text }
 import ./netpbm
 import ./output { OutputFolder, Turn, check_folder }
 import ./plan { Need }
+import ./project { BadInput, Project, decode_sources }
 import ./record { Digest, Record }
 import ./rect { Rect }
 import ./render { Renderer }
 import ./report
 import ./script { Script, StepId, file_at }
-import ./shot { BadInput, Shot, decode_sources }
+import ./shot { Shot }
 import ./update { Update }
 
 // Renders a compositing script, and computes only the pixels that are needed.
@@ -87,20 +88,20 @@ fn run(command: Command) {
   claim Renderer.new.calls.size <= 1
 
   match command {
-    :plan(script, options) => print_plan(open(script), options)
+    :plan(script, options) => print_plan(open(script).shot, options)
     :render(script, options) => {
       turn = if options.out is some(out) { wait_for_turn(script, out, options.step) } else { none }
-      whole = open(script)
-      shortened = cut_at_step(whole, options.step)
-      render_frames(shortened else whole, whole, options, turn)
+      project = open(script)
+      shortened = cut_at_step(project.shot, options.step)
+      render_frames(shortened else project.shot, project, options, turn)
     }
     :affected(script, source, options) => print_affected(open(script), source, options)
     :update(script, options) => update_frames(script, options)
   }
 }
 
-fn open(script: cli.File) -> Shot {
-  Shot.open(script.path(), script.text(), "{script.setting().parent_folder()}")
+fn open(script: cli.File) -> Project {
+  Project.open(script.path(), script.text(), "{script.setting().parent_folder()}")
 }
 
 // Files may be edited during the wait, so callers open the shot again afterward. It's only opened
@@ -111,9 +112,9 @@ fn wait_for_turn(
   step: Str? = none,
   is_dry_run: Bool = false,
 ) -> Turn {
-  shot = open(script)
-  _ = chosen_step(shot.script, step)
-  check_folder(out.path(), shot)
+  project = open(script)
+  _ = chosen_step(project.shot.script, step)
+  check_folder(out.path(), project)
   if is_dry_run { Turn.wait_to_read(out.path()) } else { Turn.wait_to_save(out.path()) }
 }
 
@@ -126,8 +127,8 @@ fn print_plan(whole: Shot, options: PlanOptions) {
 }
 
 // With no turn at an output folder, this prints the frames.
-fn render_frames(shot: Shot, whole: Shot, options: RenderOptions, turn: Turn?) {
-  proved require shot.script.is_cut_from(whole.script, options.step)
+fn render_frames(shot: Shot, project: Project, options: RenderOptions, turn: Turn?) {
+  proved require shot.script.is_cut_from(project.shot.script, options.step)
 
   // Whatever is saved or printed matches the same region of a full render of its frame.
   claim before OutputFolder.save(_, frame, image) { is_as_requested(image, shot.script, frame) }
@@ -147,16 +148,16 @@ fn render_frames(shot: Shot, whole: Shot, options: RenderOptions, turn: Turn?) {
   // Frames only go in a folder that holds none of the sources, even those below the chosen step.
   claim before OutputFolder.save(folder, _, _) {
     any OutputFolder.open(_, checked) returned opened {
-      identical(opened, folder) and identical(checked, whole)
+      identical(opened, folder) and identical(checked, project)
     }
   }
 
   // An earlier step's frames are never recorded, or an update would keep them as the output.
-  claim if shot.script != whole.script { OutputFolder.save_record never called }
+  claim if shot.script != project.shot.script { OutputFolder.save_record never called }
 
   // A record has the sources that were rendered, and the digest of each whole frame.
   claim before OutputFolder.save_record(_, record) {
-    record.script == shot.text
+    record.script == project.text
       and (last decode_sources(files) returned _ and identical(files, record.sources))
       and record.digests.size == shot.script.frames.count()
       and every at in 0..record.digests.size {
@@ -171,11 +172,11 @@ fn render_frames(shot: Shot, whole: Shot, options: RenderOptions, turn: Turn?) {
   frames = chosen_frames(shot.script, options.frames)
   rect = chosen_rect(shot.script, options.region)
   needs = shot.plan(frames, rect)
-  sources = shot.read_sources(needs)
+  sources = project.read_sources(shot.graph, needs)
   footage = decode_sources(sources)
   var renderer = Renderer(shot.graph, footage, needs), leftovers = List<Frame>()
   if turn is some(held) {
-    folder = OutputFolder.open(held, whole)
+    folder = OutputFolder.open(held, project)
     var digests = List<Digest>()
     for at, frame in frames.list() {
       invariant identical(renderer.graph, shot.graph) and identical(renderer.footage, footage)
@@ -188,8 +189,10 @@ fn render_frames(shot: Shot, whole: Shot, options: RenderOptions, turn: Turn?) {
       digests.push(folder.save(frame, renderer.render(shot.request(frame, rect))))
     }
 
-    if shot.script == whole.script and frames == shot.script.frames and rect == shot.script.canvas {
-      folder.save_record(Record { script: shot.text, sources, digests })
+    if shot.script == project.shot.script
+        and frames == shot.script.frames
+        and rect == shot.script.canvas {
+      folder.save_record(Record { script: project.text, sources, digests })
     }
 
     leftovers = folder.leftovers(shot.script.frames)
@@ -220,9 +223,10 @@ fn update_frames(script: cli.File, options: UpdateOptions) {
   }
 
   turn = wait_for_turn(script, options.out, is_dry_run: options.dry_run)
-  shot = open(script)
-  folder = OutputFolder.open(turn, shot)
-  update = Update.prepare(shot, folder)
+  project = open(script)
+  shot = project.shot
+  folder = OutputFolder.open(turn, project)
+  update = Update.prepare(project, folder)
   needs = shot.plan_regions(update.stale)
 
   // The listing comes last, so that a closed pipe can't cut the update short.
@@ -240,13 +244,14 @@ fn warn_of_leftovers(frames: [Frame]) {
   )
 }
 
-fn print_affected(shot: Shot, source: Str, options: AffectedOptions) {
+fn print_affected(project: Project, source: Str, options: AffectedOptions) {
+  shot = project.shot
   :source(pattern) = shot.script.steps.first_where(step => step.name == source)?.op
     else fail BadOption { message: "the script has no source named {source}" }
   patch = notation.read_rect(options.patch)
     else fail BadOption { message: "--patch has to be WxH+X+Y" }
   frames = chosen_frames(shot.script, options.frames)
-  regions = shot.affected_output(shot.patches(pattern, frames, patch))
+  regions = shot.affected_output(project.patches(pattern, frames, patch))
   io.write_stdout(report.affected_output(shot.script, regions))
   print_work(shot, shot.plan_regions(regions))
 }

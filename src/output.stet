@@ -4,9 +4,9 @@ import io
 import ./image { Image }
 import ./netpbm
 import ./notation { Frame, Frames, rect_text }
+import ./project { BadInput, Project }
 import ./record { Digest, Record, decode_record, digest_of, encode_record }
 import ./rect { Rect }
-import ./shot { BadInput, Shot }
 import ./source_guard { is_outside, keep_sources_out }
 
 const record_name = "render.record"
@@ -73,25 +73,26 @@ fn Turn.save(self, name: Str, contents: [u8]) {
 
 pub type OutputFolder { turn: read Turn, canvas: Rect }
 
-pub fn OutputFolder.open(turn: Turn, shot: Shot) -> OutputFolder {
+pub fn OutputFolder.open(turn: Turn, project: Project) -> OutputFolder {
   claim if succeeds {
-    identical(result.turn, turn) and every node in shot.graph.nodes { is_outside(node, turn.path) }
+    identical(result.turn, turn)
+      and every node in project.shot.graph.nodes { is_outside(node, turn.path) }
   }
 
-  check_folder(turn.path, shot)
+  check_folder(turn.path, project)
   turn.refuse_if_displaced()
-  OutputFolder { turn, canvas: shot.script.canvas }
+  OutputFolder { turn, canvas: project.shot.script.canvas }
 }
 
 // Refuses a folder that holds a source. Also refuses one in which a frame is a symbolic link, since
 // saving another frame could change what that one shows.
-pub fn check_folder(path: Path, shot: Shot) {
+pub fn check_folder(path: Path, project: Project) {
   claim if succeeds {
-    every node in shot.graph.nodes { is_outside(node, path) }
+    every node in project.shot.graph.nodes { is_outside(node, path) }
   }
 
-  keep_sources_out(path, shot)
-  for frame in shot.script.frames.list() { refuse_link(path, frame_name(frame)) }
+  keep_sources_out(path, project)
+  for frame in project.shot.script.frames.list() { refuse_link(path, frame_name(frame)) }
 }
 
 fn refuse_link(folder: Path, name: Str) {

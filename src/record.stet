@@ -1,7 +1,7 @@
 // The record that a whole render leaves beside its frames, for later updates to build on.
 import bytes { Bytes }
 import xxh
-import ./shot { SourceFiles }
+import ./project { SourceFiles }
 
 // Says that this script and these sources give frames with these digests, in order. That stays true
 // whatever happens to the folder, so a frame that still has its digest is safe to build on.

@@ -1,45 +1,27 @@
-// A script on disk, and the source files beside it. This module only ever reads.
-import io
-import system
+// A script with its pictures worked out, and what a request needs of them or a patch affects.
 import ./affected { Patches, affected, differ_only_in }
 import ./full_render { alters_only }
-import ./graph { Graph, Node, NodeId, is_frame, last_step_is_frame }
+import ./graph { Graph, NodeId, is_frame, last_step_is_frame }
 import ./meaning { Footage }
-import ./netpbm
 import ./notation { Frame, Frames }
-import ./parse { parse }
 import ./plan { Need, Request, asks_for, is_read, plan }
 import ./rect { Rect }
 import ./region { Region }
-import ./script { Script, StepId, file_at, known_file_at }
+import ./script { Script, StepId }
 
-// Something that's wrong in one of the user's files.
-pub data BadInput { message: Text }
-
-// The contents of source files, by their names in the script.
-pub type SourceFiles = Map<Text, List<u8>>
-
-pub type Shot {
-  pub readonly text: Text,
-  pub readonly script: Script,
-  pub readonly graph: Graph,
-  pub readonly folder: Path,
-}
+pub type Shot { pub readonly script: Script, pub readonly graph: Graph }
   claim @graph.unrolls(@script)
 
-pub fn Shot.open(path: Path, name: Str, folder: Path) -> Shot {
-  text = io.read_text(path)
-  script = parse(text) catch e { fail BadInput { message: "{name}:{e.line}: {e.message}" } }
-  Shot { text, script, graph: Graph(script), folder }
+pub fn Shot.new(take script: Script) -> Shot {
+  graph = Graph(script)
+  Shot { script, graph }
 }
 
-// The same shot without the steps below this one. Its `text` is still the whole file's.
+// The same shot without the steps below this one.
 pub fn Shot.ending_with(self, step: StepId) -> Shot {
   proved require step < @script.steps.size
-  claim result.folder == @folder
 
-  script = Script { ..@script, steps: @script.steps[..step + 1] }
-  Shot { text: @text, script, graph: Graph(script), folder: @folder }
+  Shot(Script { ..@script, steps: @script.steps[..step + 1] })
 }
 
 // The node that has the output at a frame.
@@ -155,82 +137,4 @@ pub spec fn Shot.shows_in(self, regions: [Region], id: Int, x: Int, y: Int) -> B
   any at in 0..regions.size {
     @output(@script.frames.first + at) == id and regions[at].has(x, y)
   }
-}
-
-pub fn Shot.source_path(self, file: Str) -> Path {
-  @folder.inside(file) else fail BadInput { message: "{file} isn't within the script's folder" }
-}
-
-// Puts a patch on the file that a source has at each of these frames.
-pub fn Shot.patches(self, pattern: Str, frames: Frames, patch: Rect) -> Patches {
-  claim if succeeds {
-    every at in 0..frames.count() {
-      if known_file_at(pattern, Frame(frames.first + at)) is some(file) {
-        result.get(file) is some(region) and region.rects == [patch]
-      }
-    }
-  }
-
-  files = @with_linked_files(Set.of(frames.list().map(frame => file_at(pattern, frame))))
-  Map.of(files.keys(), file => (file, Region.of(patch)))
-}
-
-// Returns these files, along with each source that's another name for one of them. Animators often
-// repeat a drawing by linking to it, and then one edit changes both.
-fn Shot.with_linked_files(self, take files: Set<Text>) -> Set<Text> {
-  claim if succeeds {
-    every file in old files { result.has(file) }
-  }
-
-  var identities = Set<(Int, Int)>()
-  for file in files {
-    if @identity(file) is some(identity) { identities.add(identity) }
-  }
-
-  for node in @graph.nodes {
-    :load(file) = node.recipe else continue
-    if not files.has(file) and @identity(file) is some(identity) and identities.has(identity) {
-      files.add(file)
-    }
-  }
-
-  files
-}
-
-// This is the same for all of a file's names, and none if the file is missing.
-fn Shot.identity(self, file: Str) -> (Int, Int)? {
-  io.stat(@source_path(file)).map(stat => (stat.device, stat.inode))
-}
-
-// Reads just the files that the plan takes pixels from.
-pub fn Shot.read_sources(self, needs: [Need]) -> SourceFiles {
-  claim if succeeds {
-    every file: Text { result.has(file) == loads(@graph.nodes, needs, file) }
-  }
-
-  var files = SourceFiles()
-  for id, node in @graph.nodes {
-    if node.recipe is :load(file) and not needs[id].region.is_empty() and not files.has(file) {
-      files[file] = io.read(@source_path(file))
-    }
-  }
-
-  files
-}
-
-spec fn loads(nodes: [Node], needs: [Need], file: Str) -> Bool {
-  any id in 0..min(nodes.size, needs.size) {
-    nodes[id].recipe is :load(name) and name == file and not needs[id].region.is_empty()
-  }
-}
-
-pub fn decode_sources(files: SourceFiles) -> Footage {
-  var footage = Footage()
-  for file, bytes in files {
-    footage[file] = netpbm.decode(bytes) catch e {
-      fail BadInput { message: "{file}: {e.message}" }
-    }
-  }
-
-  footage
 }

@@ -3,18 +3,18 @@ import file_details
 import io
 import system
 import ./graph { Node }
-import ./shot { BadInput, Shot }
+import ./project { BadInput, Project }
 
 // Refuses a folder that holds any source, or would if it existed.
-pub fn keep_sources_out(folder: Path, shot: Shot) {
+pub fn keep_sources_out(folder: Path, project: Project) {
   claim if succeeds {
-    every node in shot.graph.nodes { is_outside(node, folder) }
+    every node in project.shot.graph.nodes { is_outside(node, folder) }
   }
 
-  for node in shot.graph.nodes {
+  for node in project.shot.graph.nodes {
     :load(file) = node.recipe else continue
-    if io.is_within(shot.source_path(file), folder)
-        or (link_destination(shot, file) is some(destination)
+    if io.is_within(project.source_path(file), folder)
+        or (link_destination(project, file) is some(destination)
           and io.is_within(destination, folder)) {
       fail BadInput { message: "the output folder mustn't hold a source, but it would hold {file}" }
     }
@@ -25,7 +25,9 @@ pub fn keep_sources_out(folder: Path, shot: Shot) {
 // place that its links lead to.
 pub spec fn is_outside(node: Node, folder: Path) -> Bool {
   if node.recipe is :load(file) {
-    (any Shot.source_path(_, name) returned source { name == file and was_outside(source, folder) })
+    (any Project.source_path(_, name) returned source {
+      name == file and was_outside(source, folder)
+    })
       and any link_destination(_, name) returned found {
         name == file and if found is some(destination) { was_outside(destination, folder) }
       }
@@ -43,8 +45,8 @@ const max_links = 40
 
 // Returns where a source leads, or none if there's no symbolic link on the way. Unlike the system,
 // this follows a link whose target is missing, since a run might be about to make that.
-fn link_destination(shot: Shot, file: Str) -> Path? {
-  var start = shot.folder.display(), passed = List<Text>(), ahead = names_in(file), links = 0
+fn link_destination(project: Project, file: Str) -> Path? {
+  var start = project.folder.display(), passed = List<Text>(), ahead = names_in(file), links = 0
   while ahead.pop() is some(name) {
     // No name in `passed` is a link, so ".." just undoes the last.
     if name == ".." {
@@ -57,7 +59,7 @@ fn link_destination(shot: Shot, file: Str) -> Path? {
     if file_details.metadata(path, follow: false)?.kind != :link { continue }
     _ = passed.pop()
     links += 1
-    if links > max_links { fail io.error(shot.source_path(file), :invalid) }
+    if links > max_links { fail io.error(project.source_path(file), :invalid) }
     target = system.decode_file_name(file_details.link_target(path))
     if target.starts_with("/") {
       start = "/"

@@ -11,6 +11,7 @@ import ./output { OutputFolder }
 import ./parse { parse, rewritten_steps }
 import ./pixel { Channel }
 import ./plan { Need, Request }
+import ./project { BadInput, Project, SourceFiles, decode_sources }
 import ./record { Digest, Record }
 import ./rect { covers }
 import ./region { Region }
@@ -18,12 +19,13 @@ import ./render { Renderer }
 import ./report
 import ./revision { revised }
 import ./script { Script }
-import ./shot { BadInput, Shot, SourceFiles, decode_sources }
+import ./shot { Shot }
 
 // `stale` and `intact` have an item for each frame. `earlier` and `before` are the script and the
 // sources in the record.
 pub type Update {
   shot: read Shot,
+  text: Str,
   pub readonly explanation: Text,
   pub readonly stale: List<Region>,
   intact: List<Digest?>,
@@ -50,12 +52,14 @@ data Rendered { text: Text, script: Script, footage: Footage, digests: List<Dige
 // What the folder's frames were rendered from, or why that can't be built on.
 type Baseline = recorded(Rendered) | unusable(reason: Text)
 
-pub fn Update.prepare(shot: Shot, folder: OutputFolder) -> Update {
+pub fn Update.prepare(project: Project, folder: OutputFolder) -> Update {
   // The sources that will be recorded are the ones that are rendered.
   claim if succeeds {
-    identical(result.shot, shot) and any decode_sources(files) returned footage {
-      identical(files, result.sources) and identical(footage, result.footage)
-    }
+    identical(result.shot, project.shot)
+      and result.text == project.text
+      and any decode_sources(files) returned footage {
+        identical(files, result.sources) and identical(footage, result.footage)
+      }
   }
 
   // A frame is only built on if its file has the digest that the record gives for that frame.
@@ -65,16 +69,17 @@ pub fn Update.prepare(shot: Shot, folder: OutputFolder) -> Update {
         any read_baseline(_, _) returned :recorded(past) {
           past.script == result.earlier
             and identical(past.footage, result.before)
-            and past.has_digest(shot.script.frames.first + at, digest)
+            and past.has_digest(project.shot.script.frames.first + at, digest)
         }
           and any OutputFolder.read_intact(_, frame, checked) returned some(_) {
-            frame == shot.script.frames.first + at and checked == digest
+            frame == project.shot.script.frames.first + at and checked == digest
           }
       }
     }
   }
 
-  sources = shot.read_sources(shot.full_plan())
+  shot = project.shot
+  sources = project.read_sources(shot.graph, shot.full_plan())
   footage = decode_sources(sources)
   frames = shot.script.frames.list()
   var stale = List.filled(frames.size, Region.of(shot.script.canvas))
@@ -84,6 +89,7 @@ pub fn Update.prepare(shot: Shot, folder: OutputFolder) -> Update {
       explanation = "{reason}, so everything is rendered.\n\n"
       Update {
         shot,
+        text: project.text,
         explanation,
         stale,
         intact,
@@ -115,10 +121,11 @@ pub fn Update.prepare(shot: Shot, folder: OutputFolder) -> Update {
         intact[at] = digest
       }
 
-      explanation = past.describe_changes(shot, footage, patches)
+      explanation = past.describe_changes(project.text, footage, patches)
         + report.lost_frames(intact.count(digest => digest is none))
       Update {
         shot,
+        text: project.text,
         explanation,
         stale,
         intact,
@@ -136,8 +143,8 @@ spec fn Rendered.has_digest(self, frame: Int, digest: Digest) -> Bool {
   0 <= age < @digests.size and @digests[age] == digest
 }
 
-fn Rendered.describe_changes(self, shot: Shot, after: Footage, take patches: Patches) -> Text {
-  heading = rewritten_steps(@text, shot.text).map(steps => report.changed_script(steps)) else ""
+fn Rendered.describe_changes(self, text: Str, after: Footage, take patches: Patches) -> Text {
+  heading = rewritten_steps(@text, text).map(steps => report.changed_script(steps)) else ""
   patches.retain((file, _) => @footage.has(file) and after.has(file))
   heading + report.changed_sources(patches)
 }
@@ -165,7 +172,7 @@ pub fn Update.apply(self, folder: OutputFolder, needs: [Need]) {
 
   // The record comes after every frame that needed saving, and has each frame's own digest.
   claim before OutputFolder.save_record(_, record) {
-    record.script == @shot.text
+    record.script == @text
       and identical(record.sources, @sources)
       and record.digests.size == @stale.size
       and every at in 0..@stale.size { @is_settled(at, record.digests[at]) }
@@ -190,7 +197,7 @@ pub fn Update.apply(self, folder: OutputFolder, needs: [Need]) {
     digests.push(folder.save(frame, image))
   }
 
-  folder.save_record(Record { script: @shot.text, sources: @sources, digests })
+  folder.save_record(Record { script: @text, sources: @sources, digests })
 }
 
 // Whether a frame has been saved with this digest, or already had it and has nothing stale.
