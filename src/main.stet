@@ -7,7 +7,7 @@ import ./image { Image }
 import ./meaning { Footage, includes }
 import ./notation { Frame, Frames, frames_text, rect_text, runs_text }
 import ./netpbm
-import ./output { OutputFolder, Turn, check_folder }
+import ./output { OutputFolder, check_folder }
 import ./plan { Need }
 import ./project { BadInput, Project, decode_sources }
 import ./record { Digest, Record }
@@ -70,6 +70,18 @@ data BadOption { message: Text }
 // package.stet keeps the saves in src/output.
 claim never uses files except [files.read, io.Folder.save, io.Folder.open_or_create, io.Folder.lock]
 
+// A folder is only used once it's been checked against the whole script as it now stands, so frames
+// never go in one that holds a source, even one below the chosen step.
+claim before OutputFolder.save_file(folder, _, _) { is_checked(folder) }
+claim before OutputFolder.read_file(folder, _) { is_checked(folder) }
+
+spec fn is_checked(folder: OutputFolder) -> Bool {
+  last Project.open(_, _, _) returned project
+    and any OutputFolder.check(held, checked) returned _ {
+      identical(held, folder) and identical(checked, project)
+    }
+}
+
 fn main() -> u8 {
   command = cli.read<Command>("pixels", reject_repeats: true) catch e { return cli.report(e) }
   run(command) catch e {
@@ -90,7 +102,13 @@ fn run(command: Command) {
   match command {
     :plan(script, options) => print_plan(open(script).shot, options)
     :render(script, options) => {
-      turn = if options.out is some(out) { wait_for_turn(script, out, options.step) } else { none }
+      turn = if options.out is some(out) {
+        refuse_early(open(script), options.step, out.path())
+        OutputFolder.wait_to_save(out.path())
+      } else {
+        none
+      }
+
       project = open(script)
       shortened = cut_at_step(project.shot, options.step)
       render_frames(shortened else project.shot, project, options, turn)
@@ -104,18 +122,10 @@ fn open(script: cli.File) -> Project {
   Project.open(script.path(), script.text(), "{script.setting().parent_folder()}")
 }
 
-// Files may be edited during the wait, so callers open the shot again afterward. It's only opened
-// here so that a bad script, step or folder is refused at once, and no folder is made for it.
-fn wait_for_turn(
-  script: cli.File,
-  out: cli.File,
-  step: Str? = none,
-  is_dry_run: Bool = false,
-) -> Turn {
-  project = open(script)
+// A bad step or folder is refused before the wait, and so no folder is made for it.
+fn refuse_early(project: Project, step: Str?, out: Path) {
   _ = chosen_step(project.shot.script, step)
-  check_folder(out.path(), project)
-  if is_dry_run { Turn.wait_to_read(out.path()) } else { Turn.wait_to_save(out.path()) }
+  check_folder(out, project)
 }
 
 fn print_plan(whole: Shot, options: PlanOptions) {
@@ -127,7 +137,7 @@ fn print_plan(whole: Shot, options: PlanOptions) {
 }
 
 // With no turn at an output folder, this prints the frames.
-fn render_frames(shot: Shot, project: Project, options: RenderOptions, turn: Turn?) {
+fn render_frames(shot: Shot, project: Project, options: RenderOptions, turn: OutputFolder?) {
   proved require shot.script.is_cut_from(project.shot.script, options.step)
 
   // Whatever is saved or printed matches the same region of a full render of its frame.
@@ -142,13 +152,6 @@ fn render_frames(shot: Shot, project: Project, options: RenderOptions, turn: Tur
       planned == followed
         and (any chosen_frames(_, _) returned chosen { chosen == wanted_frames })
         and any chosen_rect(_, _) returned chosen { chosen == wanted_rect }
-    }
-  }
-
-  // Frames only go in a folder that holds none of the sources, even those below the chosen step.
-  claim before OutputFolder.save(folder, _, _) {
-    any OutputFolder.open(_, checked) returned opened {
-      identical(opened, folder) and identical(checked, project)
     }
   }
 
@@ -175,8 +178,8 @@ fn render_frames(shot: Shot, project: Project, options: RenderOptions, turn: Tur
   sources = project.read_sources(shot.graph, needs)
   footage = decode_sources(sources)
   var renderer = Renderer(shot.graph, footage, needs), leftovers = List<Frame>()
-  if turn is some(held) {
-    folder = OutputFolder.open(held, project)
+  if turn is some(folder) {
+    folder.check(project)
     var digests = List<Digest>()
     for at, frame in frames.list() {
       invariant identical(renderer.graph, shot.graph) and identical(renderer.footage, footage)
@@ -186,7 +189,8 @@ fn render_frames(shot: Shot, project: Project, options: RenderOptions, turn: Tur
         }
       }
 
-      digests.push(folder.save(frame, renderer.render(shot.request(frame, rect))))
+      image = renderer.render(shot.request(frame, rect))
+      digests.push(folder.save(frame, image, shot.script.canvas))
     }
 
     if shot.script == project.shot.script
@@ -222,19 +226,37 @@ fn update_frames(script: cli.File, options: UpdateOptions) {
     io.Folder.save never called and io.Folder.open_or_create never called
   }
 
-  turn = wait_for_turn(script, options.out, is_dry_run: options.dry_run)
+  out = options.out.path()
+  check_folder(out, open(script))
+  found = if options.dry_run {
+    OutputFolder.wait_to_read(out)
+  } else {
+    OutputFolder.wait_to_save(out)
+  }
+
+  // Files may have been edited during the wait.
   project = open(script)
-  shot = project.shot
-  folder = OutputFolder.open(turn, project)
+  folder = take found else return print_first_update(project, out)
+  folder.check(project)
   update = Update.prepare(project, folder)
-  needs = shot.plan_regions(update.stale)
+  needs = project.shot.plan_regions(update.stale)
 
   // The listing comes last, so that a closed pipe can't cut the update short.
-  listing = update.explanation + report.affected_output(shot.script, update.stale)
   if not options.dry_run { update.apply(folder, needs) }
-  io.write_stdout(listing)
+  print_update(project.shot, update, needs)
+  warn_of_leftovers(folder.leftovers(project.shot.script.frames))
+}
+
+// A dry run makes no folder, so if there's none, it lists what an update of an empty one would do.
+fn print_first_update(project: Project, out: Path) {
+  check_folder(out, project)
+  update = Update.prepare(project, none)
+  print_update(project.shot, update, project.shot.plan_regions(update.stale))
+}
+
+fn print_update(shot: Shot, update: Update, needs: [Need]) {
+  io.write_stdout(update.explanation + report.affected_output(shot.script, update.stale))
   print_work(shot, needs)
-  warn_of_leftovers(folder.leftovers(shot.script.frames))
 }
 
 fn warn_of_leftovers(frames: [Frame]) {

@@ -11,77 +11,23 @@ import ./source_guard { is_outside, keep_sources_out }
 
 const record_name = "render.record"
 
-// A run's turn at its output folder. The folder is held open, and every read and save goes through
-// it, since its name may come to mean another folder, where it's another run's turn.
-// `locked` is only none for a dry run that found no folder.
-pub type Turn { pub readonly path: Path, locked: LockedFolder? }
-
-type LockedFolder { folder: io.Folder, _lock: io.Lock }
+// A run's turn at its output folder, which lasts until this is dropped. The folder is held open,
+// and every read and save goes through it, since its name may come to mean another folder, where
+// it's another run's turn.
+pub type OutputFolder { pub readonly path: Path, folder: io.Folder, _lock: io.Lock }
 
 // Makes the folder if it's missing, and waits until no other run is using it.
-pub fn Turn.wait_to_save(path: Path) -> Turn {
+pub fn OutputFolder.wait_to_save(path: Path) -> OutputFolder {
   folder = io.Folder.open_or_create(path)
   lock = folder.lock()
-  Turn { path, locked: LockedFolder { folder, _lock: lock } }
+  OutputFolder { path, folder, _lock: lock }
 }
 
-// Waits until no other run is saving there, and makes nothing.
-pub fn Turn.wait_to_read(path: Path) -> Turn {
-  folder = io.Folder.open_to_read(path) catch io.Error { reason: :missing, .. } {
-    return Turn { path, locked: none }
-  }
-
+// Waits until no other run is saving there. Returns none if the folder is missing.
+pub fn OutputFolder.wait_to_read(path: Path) -> OutputFolder? {
+  folder = io.Folder.open_to_read(path) catch io.Error { reason: :missing, .. } { return none }
   lock = folder.lock(shared: true)
-  Turn { path, locked: LockedFolder { folder, _lock: lock } }
-}
-
-// The sources were only checked against the folder's name, so a run stops once it has lost that.
-fn Turn.refuse_if_displaced(self) {
-  locked = @locked else return
-  if locked.folder.stat() is some(held)
-      and io.stat(@path) is some(named)
-      and held.is_same_file(named) {
-    return
-  }
-
-  fail BadInput {
-    message: "the output folder \"{@path.display()}\" was moved, deleted or replaced during this run",
-  }
-}
-
-// Returns none if the file is missing.
-fn Turn.read(self, name: Str) -> List<u8>? {
-  (try @locked).folder.read(name) catch io.Error { reason: :missing, .. } {
-    @refuse_if_displaced()
-    return none
-  }
-}
-
-fn Turn.list_names(self) -> List<Text> {
-  locked = @locked else return []
-  locked.folder.list_names() catch io.Error { reason: :missing, .. } { [] }
-}
-
-fn Turn.save(self, name: Str, contents: [u8]) {
-  locked = @locked else panic("a dry run saves nothing")
-  @refuse_if_displaced()
-  locked.folder.save(name, contents) catch e {
-    @refuse_if_displaced()
-    fail e
-  }
-}
-
-pub type OutputFolder { turn: read Turn, canvas: Rect }
-
-pub fn OutputFolder.open(turn: Turn, project: Project) -> OutputFolder {
-  claim if succeeds {
-    identical(result.turn, turn)
-      and every node in project.shot.graph.nodes { is_outside(node, turn.path) }
-  }
-
-  check_folder(turn.path, project)
-  turn.refuse_if_displaced()
-  OutputFolder { turn, canvas: project.shot.script.canvas }
+  OutputFolder { path, folder, _lock: lock }
 }
 
 // Refuses a folder that holds a source. Also refuses one in which a frame is a symbolic link, since
@@ -103,32 +49,68 @@ fn refuse_link(folder: Path, name: Str) {
   }
 }
 
-pub fn OutputFolder.name(self) -> Text { @turn.path.display() }
+// Files may have changed during the wait, so a run checks the folder again before it uses it.
+pub fn OutputFolder.check(self, project: Project) {
+  claim if succeeds {
+    every node in project.shot.graph.nodes { is_outside(node, @path) }
+  }
 
-pub fn OutputFolder.save(self, frame: Frame, image: Image) -> Digest {
+  check_folder(@path, project)
+  @refuse_if_displaced()
+}
+
+// The sources were only checked against the folder's name, so a run stops once it has lost that.
+fn OutputFolder.refuse_if_displaced(self) {
+  if @folder.stat() is some(held) and io.stat(@path) is some(named) and held.is_same_file(named) {
+    return
+  }
+
+  fail BadInput {
+    message: "the output folder \"{@path.display()}\" was moved, deleted or replaced during this run",
+  }
+}
+
+// Saves the image as a whole frame if it fills the canvas, and otherwise as a part of one.
+pub fn OutputFolder.save(self, frame: Frame, image: Image, canvas: Rect) -> Digest {
   contents = netpbm.encode(image)
-  @turn.save(frame_name(frame, if image.rect == @canvas { none } else { image.rect }), contents)
+  @save_file(frame_name(frame, if image.rect == canvas { none } else { image.rect }), contents)
   digest_of(contents)
 }
 
 // Returns none if the frame is missing, or isn't the one that has this digest.
 pub fn OutputFolder.read_intact(self, frame: Frame, digest: Digest) -> List<u8>? {
-  contents = try @turn.read(frame_name(frame))
+  contents = try @read_file(frame_name(frame))
   if digest_of(contents) == digest { contents } else { none }
 }
 
 // Returns the whole frames that are in the folder but not in the shot, in rising order.
 pub fn OutputFolder.leftovers(self, shot: Frames) -> List<Frame> {
-  names = @turn.list_names()
+  names = @folder.list_names() catch io.Error { reason: :missing, .. } { [] }
   names.filter_map(name => frame_named(name)).filter(frame => not shot.has(frame)).sorted()
 }
 
 pub fn OutputFolder.save_record(self, record: Record) {
-  @turn.save(record_name, encode_record(record))
+  @save_file(record_name, encode_record(record))
 }
 
-// Returns none if the record is missing, damaged or of another `pixels_version`.
-pub fn OutputFolder.read_record(self) -> Record? { decode_record(try @turn.read(record_name)) }
+// Returns none if the record is missing or unusable.
+pub fn OutputFolder.read_record(self) -> Record? { decode_record(try @read_file(record_name)) }
+
+// Returns none if the file is missing.
+fn OutputFolder.read_file(self, name: Str) -> List<u8>? {
+  @folder.read(name) catch io.Error { reason: :missing, .. } {
+    @refuse_if_displaced()
+    return none
+  }
+}
+
+fn OutputFolder.save_file(self, name: Str, contents: [u8]) {
+  @refuse_if_displaced()
+  @folder.save(name, contents) catch e {
+    @refuse_if_displaced()
+    fail e
+  }
+}
 
 // A part of a frame has its rectangle in its name, so that it can't be taken for the whole.
 fn frame_name(frame: Frame, part: Rect? = none) -> Text {

@@ -52,7 +52,10 @@ data Rendered { text: Text, script: Script, footage: Footage, digests: List<Dige
 // What the folder's frames were rendered from, or why that can't be built on.
 type Baseline = recorded(Rendered) | unusable(reason: Text)
 
-pub fn Update.prepare(project: Project, folder: OutputFolder) -> Update {
+// A dry run has no folder if that's missing.
+pub fn Update.prepare(project: Project, found: read OutputFolder?) -> Update {
+  from project
+
   // The sources that will be recorded are the ones that are rendered.
   claim if succeeds {
     identical(result.shot, project.shot)
@@ -84,7 +87,13 @@ pub fn Update.prepare(project: Project, folder: OutputFolder) -> Update {
   frames = shot.script.frames.list()
   var stale = List.filled(frames.size, Region.of(shot.script.canvas))
   var intact = List<Digest?>.filled(frames.size, none)
-  match read_baseline(shot, folder) {
+  baseline: Baseline = if found is some(folder) {
+    read_baseline(shot, folder)
+  } else {
+    :unusable("The folder has no usable record")
+  }
+
+  match baseline {
     :unusable(reason) => {
       explanation = "{reason}, so everything is rendered.\n\n"
       Update {
@@ -116,7 +125,7 @@ pub fn Update.prepare(project: Project, folder: OutputFolder) -> Update {
         }
 
         digest = past.digests.get(frames[at] - past.script.frames.first) else continue
-        if folder.read_intact(frames[at], digest) is none { continue }
+        if found?.read_intact(frames[at], digest) is none { continue }
         stale[at] = region
         intact[at] = digest
       }
@@ -194,7 +203,7 @@ pub fn Update.apply(self, folder: OutputFolder, needs: [Need]) {
     }
 
     @redraw(edit image, edit renderer, frame)
-    digests.push(folder.save(frame, image))
+    digests.push(folder.save(frame, image, @shot.script.canvas))
   }
 
   folder.save_record(Record { script: @text, sources: @sources, digests })
@@ -248,7 +257,7 @@ fn read_baseline(shot: Shot, folder: OutputFolder) -> Baseline {
 
 fn read_frame(folder: OutputFolder, frame: Frame, digest: Digest) -> Image {
   altered = BadInput {
-    message: "frame {frame} was altered during the update of \"{folder.name()}\", so run it again",
+    message: "frame {frame} was altered during the update of \"{folder.path.display()}\", so run it again",
   }
 
   contents = folder.read_intact(frame, digest) else fail altered
