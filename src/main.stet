@@ -162,7 +162,7 @@ fn update_frames(script: cli.File, options: UpdateOptions) {
   folder = take found else return print_first_update(project, out)
   folder.check(project)
   update = Update.prepare(project, folder)
-  needs = project.shot.plan_regions(update.stale)
+  needs = update.plan()
 
   // The listing comes last, so that a closed pipe can't cut the update short.
   if not options.dry_run { update.apply(folder, needs) }
@@ -174,11 +174,13 @@ fn update_frames(script: cli.File, options: UpdateOptions) {
 fn print_first_update(project: Project, out: Path) {
   check_folder(out, project)
   update = Update.prepare(project, none)
-  print_update(project.shot, update, project.shot.plan_regions(update.stale))
+  print_update(project.shot, update, update.plan())
 }
 
 fn print_update(shot: Shot, update: Update, needs: [Need]) {
-  io.write_stdout(update.explanation + report.affected_output(shot.script, update.stale))
+  io.write_stdout(
+    report.explanation(update.findings) + report.affected_output(shot.script, update.stale())
+  )
   print_work(shot, needs)
 }
 

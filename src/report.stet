@@ -1,4 +1,4 @@
-// The tables that show what's computed and what has changed.
+// The tables and sentences that say what's computed and what has changed.
 import unicode
 import ./affected { Patches }
 import ./graph { Graph }
@@ -7,6 +7,7 @@ import ./plan { Need }
 import ./rect { Rect }
 import ./region { Region }
 import ./script { Script }
+import ./update { Findings }
 
 // One row of a table, which stands for evenly spaced frames that have the same rectangles.
 data Row { name: Text, frames: Frames, spacing: Int = 1, rects: Text }
@@ -31,19 +32,31 @@ pub fn affected_output(script: Script, regions: [Region]) -> Text {
   if rows.is_empty() { "No output is affected.\n\n" } else { layout("affected", rows) }
 }
 
-pub fn changed_script(steps: [Text]) -> Text {
+// Says why an update redoes what it does.
+pub fn explanation(findings: Findings) -> Text {
+  match findings {
+    :unusable(:no_record) => "The folder has no usable record, so everything is rendered.\n\n"
+    :unusable(:new_size) => "The script has changed, so everything is rendered.\n\n"
+    :compared(changes) => changed_script(changes.steps)
+      + changed_sources(changes.patches)
+      + lost_frames(changes.lost_frames)
+  }
+}
+
+fn changed_script(rewritten: List<Text>?) -> Text {
+  steps = rewritten else return ""
   if steps.is_empty() { return "The script has changed.\n\n" }
   "The script has changed: {steps.join(" ")}\n\n"
 }
 
-pub fn changed_sources(patches: Patches) -> Text {
+fn changed_sources(patches: Patches) -> Text {
   if patches.is_empty() { return "No source has changed.\n\n" }
   var cells: List<List<Text>> = [["changed", "rectangles"]]
   for file, region in patches { cells.push([file, region_text(region)]) }
   unicode.format_table(cells, []) + "\n"
 }
 
-pub fn lost_frames(count: Int) -> Text {
+fn lost_frames(count: Int) -> Text {
   if count == 0 { return "" }
   "{count.with_noun("frame is", "frames are")} missing or altered, and so rendered whole.\n\n"
 }

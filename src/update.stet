@@ -1,267 +1,100 @@
 // Brings a rendered folder up to date, by repainting just the pixels that are stale.
-import ./affected { Patches, affected }
+import ./affected { Patches }
+import ./baseline { Baseline, Rendered, Unusable, read_baseline }
 import ./compare { find_patches }
 import ./full_render { alters_only, is_full_render }
-import ./graph { Graph, NodeId }
+import ./graph { NodeId }
 import ./image { Image }
 import ./meaning { Footage, level }
 import ./netpbm
 import ./notation { Frame }
 import ./output { OutputFolder }
-import ./parse { parse, rewritten_steps }
+import ./parse { rewritten_steps }
 import ./pixel { Channel }
 import ./plan { Need, Request }
 import ./project { BadInput, Project, SourceFiles, decode_sources }
 import ./record { Digest, Record }
-import ./rect { covers }
+import ./rect { Rect, covers }
 import ./region { Region }
 import ./render { Renderer }
-import ./report
 import ./revision { revised }
 import ./script { Script }
 import ./shot { Shot }
 
-// `stale` and `intact` have an item for each frame. `earlier` and `before` are the script and the
-// sources in the record.
+// `frames` has an item for each frame of the shot.
 pub type Update {
-  shot: read Shot,
-  text: Str,
-  pub readonly explanation: Text,
-  pub readonly stale: List<Region>,
-  intact: List<Digest?>,
+  project: read Project,
   sources: SourceFiles,
   footage: Footage,
-  earlier: ProofOnly<Script>,
-  before: ProofOnly<Footage>,
+  pub readonly findings: Findings,
+  frames: List<FrameState>,
+  baseline: ProofOnly<Baseline>,
 }
-  claim @stale.size == @shot.script.frames.count() and @intact.size == @stale.size
-  claim @earlier.canvas == @shot.script.canvas
+  claim @frames.size == @project.shot.script.frames.count()
 
-  // A frame that isn't intact is all stale. In the others, the edits alter only stale pixels.
-  claim every at in 0..@stale.size {
-    if @intact[at] is none {
-      @stale[at].rects == [@shot.script.canvas]
-    } else {
-      alters_only(@earlier, @before, @shot.script, @footage, at, @stale[at])
+  // Only a frame that the baseline has intact is built on, and the edits alter just its stale
+  // pixels.
+  claim every at in 0..@frames.size {
+    if @frames[at] is :intact(digest, stale) {
+      @baseline is :recorded(past)
+        and past.script.canvas == @project.shot.script.canvas
+        and past.intact.get(at) is some(some(checked))
+        and checked == digest
+        and alters_only(past.script, past.footage, @project.shot.script, @footage, at, stale)
     }
   }
 
-// A record, with its script and sources read.
-data Rendered { text: Text, script: Script, footage: Footage, digests: List<Digest> }
+// A frame is lost if it's missing or altered, or if there's no record of it.
+type FrameState = intact(digest: Digest, stale: Region) | lost
 
-// What the folder's frames were rendered from, or why that can't be built on.
-type Baseline = recorded(Rendered) | unusable(reason: Text)
+// Why an update redoes what it does.
+pub type Findings = compared(Changes) | unusable(Unusable)
 
-// A dry run has no folder if that's missing.
-pub fn Update.prepare(project: Project, found: read OutputFolder?) -> Update {
+// `steps` is none if the script hasn't changed, and `patches` has just the files that were
+// repainted.
+pub data Changes { steps: List<Text>?, patches: Patches, lost_frames: Int }
+
+// Works out what's stale, and saves nothing. Only a dry run can have no folder.
+pub fn Update.prepare(project: Project, folder: read OutputFolder?) -> Update {
   from project
 
   // The sources that will be recorded are the ones that are rendered.
   claim if succeeds {
-    identical(result.shot, project.shot)
-      and result.text == project.text
-      and any decode_sources(files) returned footage {
-        identical(files, result.sources) and identical(footage, result.footage)
-      }
-  }
-
-  // A frame is only built on if its file has the digest that the record gives for that frame.
-  claim if succeeds {
-    every at in 0..result.intact.size {
-      if result.intact[at] is some(digest) {
-        any read_baseline(_, _) returned :recorded(past) {
-          past.script == result.earlier
-            and identical(past.footage, result.before)
-            and past.has_digest(project.shot.script.frames.first + at, digest)
-        }
-          and any OutputFolder.read_intact(_, frame, checked) returned some(_) {
-            frame == project.shot.script.frames.first + at and checked == digest
-          }
-      }
+    identical(result.project, project) and any decode_sources(files) returned footage {
+      identical(files, result.sources) and identical(footage, result.footage)
     }
   }
 
-  shot = project.shot
-  sources = project.read_sources(shot.graph, shot.full_plan())
+  claim if succeeds and result.baseline is :recorded(past) {
+    any read_baseline(shot, _) returned :recorded(found) {
+      identical(shot, project.shot) and identical(found, past)
+    }
+  }
+
+  sources = project.read_sources(project.shot.graph, project.shot.full_plan())
   footage = decode_sources(sources)
-  frames = shot.script.frames.list()
-  var stale = List.filled(frames.size, Region.of(shot.script.canvas))
-  var intact = List<Digest?>.filled(frames.size, none)
-  baseline: Baseline = if found is some(folder) {
-    read_baseline(shot, folder)
+  baseline: Baseline = if folder is some(held) {
+    read_baseline(project.shot, held)
   } else {
-    :unusable("The folder has no usable record")
+    :unusable(:no_record)
   }
 
+  (findings, frames) = compare(baseline, project, footage)
+  Update { project, sources, footage, findings, frames, baseline: proof_only(baseline) }
+}
+
+fn compare(baseline: Baseline, project: Project, footage: Footage) -> (Findings, List<FrameState>) {
   match baseline {
-    :unusable(reason) => {
-      explanation = "{reason}, so everything is rendered.\n\n"
-      Update {
-        shot,
-        text: project.text,
-        explanation,
-        stale,
-        intact,
-        sources,
-        footage,
-        earlier: proof_only(shot.script),
-        before: proof_only(footage),
-      }
-    }
+    :unusable(reason) =>
+      (:unusable(reason), project.shot.script.frames.list().map(_ => FrameState.lost))
     :recorded(past) => {
-      (patches, regions) = trace_changes(past.script, past.footage, shot, footage)
-      for at, region in regions {
-        invariant stale.size == regions.size and intact.size == regions.size
-        invariant every i in 0..stale.size {
-          if intact[i] is some(digest) {
-            stale[i] == regions[i]
-              and past.has_digest(shot.script.frames.first + i, digest)
-              and any OutputFolder.read_intact(_, frame, checked) returned some(_) {
-                frame == shot.script.frames.first + i and checked == digest
-              }
-          } else {
-            stale[i].rects == [shot.script.canvas]
-          }
-        }
-
-        digest = past.digests.get(frames[at] - past.script.frames.first) else continue
-        if found?.read_intact(frames[at], digest) is none { continue }
-        stale[at] = region
-        intact[at] = digest
-      }
-
-      explanation = past.describe_changes(project.text, footage, patches)
-        + report.lost_frames(intact.count(digest => digest is none))
-      Update {
-        shot,
-        text: project.text,
-        explanation,
-        stale,
-        intact,
-        sources,
-        footage,
-        earlier: proof_only(past.script),
-        before: proof_only(past.footage),
-      }
+      (patches, regions) = trace_changes(past.script, past.footage, project.shot, footage)
+      (
+        :compared(changes_since(past, project, footage, patches)),
+        frame_states(past.intact, regions),
+      )
     }
   }
-}
-
-spec fn Rendered.has_digest(self, frame: Int, digest: Digest) -> Bool {
-  age = frame - @script.frames.first
-  0 <= age < @digests.size and @digests[age] == digest
-}
-
-fn Rendered.describe_changes(self, text: Str, after: Footage, take patches: Patches) -> Text {
-  heading = rewritten_steps(@text, text).map(steps => report.changed_script(steps)) else ""
-  patches.retain((file, _) => @footage.has(file) and after.has(file))
-  heading + report.changed_sources(patches)
-}
-
-// If this is cut short, the frames that it has saved no longer match the old record, so the next
-// update redoes them whole.
-pub fn Update.apply(self, folder: OutputFolder, needs: [Need]) {
-  proved require needs == @shot.plan_regions(@stale)
-  claim before Renderer.new(_, _, followed) { followed == needs }
-
-  // Each frame that's saved is a full render of the new script and sources, if those that were read
-  // back were full renders of the recorded script and sources.
-  claim before OutputFolder.save(_, frame, image) {
-    if every read_frame(_, read, _) returned kept {
-      is_full_render(kept, @earlier, @before, read)
-    } {
-      is_full_render(image, @shot.script, @footage, frame)
-    }
-  }
-
-  // A frame is only read back by the digest that was recorded for it.
-  claim before OutputFolder.read_intact(_, frame, digest) {
-    @intact.get(frame - @shot.script.frames.first) is some(some(recorded)) and digest == recorded
-  }
-
-  // The record comes after every frame that needed saving, and has each frame's own digest.
-  claim before OutputFolder.save_record(_, record) {
-    record.script == @text
-      and identical(record.sources, @sources)
-      and record.digests.size == @stale.size
-      and every at in 0..@stale.size { @is_settled(at, record.digests[at]) }
-  }
-
-  claim if succeeds { OutputFolder.save_record returned _ }
-
-  var renderer = Renderer(@shot.graph, @footage, needs), digests = List<Digest>()
-  for at, frame in @shot.script.frames.list() {
-    invariant digests.size == at and every i in 0..at { @is_settled(i, digests[i]) }
-
-    var image = match @intact[at] {
-      some(digest) if @stale[at].is_empty() => {
-        digests.push(digest)
-        continue
-      }
-      some(digest) => read_frame(folder, frame, digest)
-      none => Image.blank(@shot.script.canvas)
-    }
-
-    @redraw(edit image, edit renderer, frame)
-    digests.push(folder.save(frame, image, @shot.script.canvas))
-  }
-
-  folder.save_record(Record { script: @text, sources: @sources, digests })
-}
-
-// Whether a frame has been saved with this digest, or already had it and has nothing stale.
-spec fn Update.is_settled(self, at: Int, digest: Digest) -> Bool {
-  (0 <= at < @stale.size and @intact[at] == digest and @stale[at].is_empty())
-    or any OutputFolder.save(_, frame, _) returned saved {
-      frame == @shot.script.frames.first + at and saved == digest
-    }
-}
-
-fn Update.redraw(self, edit image: Image, edit renderer: Renderer, frame: Frame) {
-  proved require @shot.script.frames.has(frame)
-  proved require identical(renderer.graph, @shot.graph) and identical(renderer.footage, @footage)
-  claim identical(renderer.graph, @shot.graph) and identical(renderer.footage, @footage)
-
-  // A frame that isn't intact can start as anything of the right size.
-  claim if is_full_render(old image, @earlier, @before, frame)
-      or (@intact[frame - @shot.script.frames.first] is none
-        and old image.rect == @shot.script.canvas) {
-    is_full_render(image, @shot.script, @footage, frame)
-  }
-
-  stale = @stale[frame - @shot.script.frames.first]
-  repaint(edit image, edit renderer, @shot.graph.output_at(frame), stale)
-}
-
-fn read_baseline(shot: Shot, folder: OutputFolder) -> Baseline {
-  // Only a record of the same size is built on, and with its own script, sources and digests.
-  claim if succeeds and result is :recorded(past) {
-    past.script.canvas == shot.script.canvas
-      and any OutputFolder.read_record(_) returned some(record) {
-        past.digests == record.digests
-          and (any parse(text) returned script { text == record.script and script == past.script })
-          and any decode_sources(files) returned footage {
-            identical(files, record.sources) and identical(footage, past.footage)
-          }
-      }
-  }
-
-  no_record = Baseline.unusable("The folder has no usable record")
-  record = folder.read_record() else return no_record
-  script = parse(record.script) catch _ { return no_record }
-  if script.canvas != shot.script.canvas { return :unusable("The script has changed") }
-  if record.digests.size != script.frames.list().size { return no_record }
-  footage = decode_sources(record.sources) catch _ { return no_record }
-  :recorded(Rendered { text: record.script, script, footage, digests: record.digests })
-}
-
-fn read_frame(folder: OutputFolder, frame: Frame, digest: Digest) -> Image {
-  altered = BadInput {
-    message: "frame {frame} was altered during the update of \"{folder.path.display()}\", so run it again",
-  }
-
-  contents = folder.read_intact(frame, digest) else fail altered
-  netpbm.decode(contents) catch _ { fail altered }
 }
 
 // Returns the changed patches, and the affected region of each frame.
@@ -286,6 +119,134 @@ fn trace_changes(
   }
 
   (patches, regions)
+}
+
+fn changes_since(
+  past: Rendered,
+  project: Project,
+  footage: Footage,
+  take patches: Patches,
+) -> Changes {
+  patches.retain((file, _) => past.footage.has(file) and footage.has(file))
+  Changes {
+    steps: rewritten_steps(past.text, project.text),
+    patches,
+    lost_frames: past.intact.count(digest => digest is none),
+  }
+}
+
+fn frame_states(intact: [Digest?], take regions: List<Region>) -> List<FrameState> {
+  var frames = List<FrameState>()
+  for at, stale in take regions {
+    frames.push(if intact[at] is some(digest) { :intact(digest, stale) } else { :lost })
+  }
+
+  frames
+}
+
+// Returns the region of each frame that has to be redone.
+pub fn Update.stale(self) -> List<Region> {
+  @frames.map(state => state.stale(@project.shot.script.canvas))
+}
+
+fn FrameState.stale(self, canvas: Rect) -> Region {
+  match self {
+    :intact(_, stale) => stale
+    :lost => Region.of(canvas)
+  }
+}
+
+pub fn Update.plan(self) -> List<Need> { @project.shot.plan_regions(@stale()) }
+
+// If this is cut short, the frames that it has saved no longer match the old record, so the next
+// update redoes them whole.
+pub fn Update.apply(self, folder: OutputFolder, needs: [Need]) {
+  proved require needs == @plan()
+  claim before Renderer.new(_, _, followed) { followed == needs }
+
+  // Each frame that's saved is a full render of the new script and sources, if those that were read
+  // back were full renders of the recorded script and sources.
+  claim before OutputFolder.save(_, frame, image) {
+    if every read_frame(_, read, _) returned kept { @is_as_recorded(kept, read) } {
+      is_full_render(image, @project.shot.script, @footage, frame)
+    }
+  }
+
+  // A frame is only read back by the digest that was recorded for it.
+  claim before OutputFolder.read_intact(_, frame, digest) {
+    @frames.get(frame - @project.shot.script.frames.first) is some(:intact(recorded, _))
+      and digest == recorded
+  }
+
+  // The record comes after every frame that needed saving, and has each frame's own digest.
+  claim before OutputFolder.save_record(_, record) {
+    record.script == @project.text
+      and identical(record.sources, @sources)
+      and record.digests.size == @frames.size
+      and every at in 0..@frames.size { @is_settled(at, record.digests[at]) }
+  }
+
+  claim if succeeds { OutputFolder.save_record returned _ }
+
+  shot = @project.shot
+  var renderer = Renderer(shot.graph, @footage, needs), digests = List<Digest>()
+  for at, frame in shot.script.frames.list() {
+    invariant digests.size == at and every i in 0..at { @is_settled(i, digests[i]) }
+
+    var image = match @frames[at] {
+      :intact(digest, stale) if stale.is_empty() => {
+        digests.push(digest)
+        continue
+      }
+      :intact(digest, _) => read_frame(folder, frame, digest)
+      :lost => Image.blank(shot.script.canvas)
+    }
+
+    @redraw(edit image, edit renderer, frame)
+    digests.push(folder.save(frame, image, shot.script.canvas))
+  }
+
+  folder.save_record(Record { script: @project.text, sources: @sources, digests })
+}
+
+// Whether the image is a full render of the recorded script and sources.
+spec fn Update.is_as_recorded(self, image: Image, frame: Frame) -> Bool {
+  @baseline is :recorded(past) and is_full_render(image, past.script, past.footage, frame)
+}
+
+// Whether a frame has been saved with this digest, or already had it and has nothing stale.
+spec fn Update.is_settled(self, at: Int, digest: Digest) -> Bool {
+  (@frames.get(at) is some(:intact(recorded, stale)) and recorded == digest and stale.is_empty())
+    or any OutputFolder.save(_, frame, _) returned saved {
+      frame == @project.shot.script.frames.first + at and saved == digest
+    }
+}
+
+fn read_frame(folder: OutputFolder, frame: Frame, digest: Digest) -> Image {
+  altered = BadInput {
+    message: "frame {frame} was altered during the update of \"{folder.path.display()}\", so run it again",
+  }
+
+  contents = folder.read_intact(frame, digest) else fail altered
+  netpbm.decode(contents) catch _ { fail altered }
+}
+
+fn Update.redraw(self, edit image: Image, edit renderer: Renderer, frame: Frame) {
+  proved require @project.shot.script.frames.has(frame)
+  proved require identical(renderer.graph, @project.shot.graph)
+    and identical(renderer.footage, @footage)
+  claim identical(renderer.graph, @project.shot.graph) and identical(renderer.footage, @footage)
+
+  // A lost frame can start as anything of the right size.
+  claim if old image.rect == @project.shot.script.canvas
+      and (@is_as_recorded(old image, frame)
+        or @frames[frame - @project.shot.script.frames.first] is :lost) {
+    is_full_render(image, @project.shot.script, @footage, frame)
+  }
+
+  shot = @project.shot
+  stale = @frames[frame - shot.script.frames.first].stale(shot.script.canvas)
+  repaint(edit image, edit renderer, shot.graph.output_at(frame), stale)
 }
 
 fn repaint(edit image: Image, edit renderer: Renderer, node: NodeId, stale: Region) {
