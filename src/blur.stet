@@ -69,7 +69,7 @@ fn Total.mean(self, radius: Size) -> Pixel {
 pub fn blurred(image: Image, rects: [Rect], radius: Size) -> List<Image> {
   claim result.size == rects.size
   claim every at in 0..rects.size {
-    result[at].rect == rects[at] and is_blur_of(result[at], image, radius)
+    result[at].rect == rects[at] and has_box_means(result[at], image, radius)
   }
 
   hull = hull_of(rects) else return []
@@ -110,7 +110,7 @@ pub fn blurred(image: Image, rects: [Rect], radius: Size) -> List<Image> {
   var images = List<Image>()
   for at, rows in take parts {
     invariant images.size == at and every i in 0..at {
-      images[i].rect == rects[i] and is_blur_of(images[i], image, radius)
+      images[i].rect == rects[i] and has_box_means(images[i], image, radius)
     }
 
     images.push(Image.from_rows(rects[at], rows))
@@ -119,7 +119,8 @@ pub fn blurred(image: Image, rects: [Rect], radius: Size) -> List<Image> {
   images
 }
 
-pub spec fn is_blur_of(part: Image, image: Image, radius: Size) -> Bool {
+// Whether each of the part's pixels is the mean of the image's square around it.
+pub spec fn has_box_means(part: Image, image: Image, radius: Size) -> Bool {
   every channel: Channel, x: Int, y: Int {
     if part.rect.has(x, y) {
       part.level(channel, x, y) == box_mean(box_sum(image, channel, x, y, radius), radius)

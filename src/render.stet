@@ -1,13 +1,11 @@
 // Carries out a plan. Nodes are computed in the order of their frames, and each one's pixels are
 // kept only until the plan's last request for them, so a long shot doesn't pile up in memory.
-import ./blur { blurred, is_blur_of }
+import ./blur_tiles { blur_tiles }
 import ./graph { Graph, Node, NodeId }
 import ./image { Image }
-import ./meaning { Footage, always_matches, box_sum_matches, includes, level, matches }
+import ./meaning { Footage, always_matches, matches }
 import ./plan { Need, Request }
-import ./pixel { Channel }
-import ./rect { Point, Rect }
-import ./region { around }
+import ./rect { Rect }
 import ./tiles { Tiles }
 
 // What has been computed of one node.
@@ -123,98 +121,6 @@ fn compute(
       }
 
       List.filled_by(rects.size, at => above[at].over(below[at]))
-    }
-  }
-}
-
-// Returns each rectangle of the blurred picture. A wide blur reads far more than a speck or a thin
-// strip holds, so those that read much the same pixels are blurred together.
-fn blur_tiles(tiles: Tiles, rects: [Rect], radius: Size) -> List<Image> {
-  claim result.size == rects.size and every at in 0..rects.size {
-    result[at].rect == rects[at] and blurs(result[at], tiles, radius)
-  }
-
-  if rects.size == 1 { return blur_together(tiles, rects, radius) }
-  var done = Map<Rect, Image>()
-  for _, group in rects.group_by(rect => rough_place(rect, 2 * radius + 1)) {
-    for image in take blur_together(tiles, group, radius) { done[image.rect] = image }
-  }
-
-  var images = List<Image>()
-  for at, wanted in rects {
-    invariant every rect, part in done { part.rect == rect and blurs(part, tiles, radius) }
-    invariant images.size == at and every i in 0..at {
-      images[i].rect == rects[i] and blurs(images[i], tiles, radius)
-    }
-
-    images.push(done.swap_remove(wanted) else panic("each rectangle is in one group"))
-  }
-
-  images
-}
-
-// Rectangles only share a rough place if their matching edges are less than `side` apart.
-fn rough_place(rect: Rect, side: Int) -> (Int, Int, Int, Int) {
-  (
-    rect.left.floor_div(side),
-    rect.top.floor_div(side),
-    rect.right.floor_div(side),
-    rect.bottom.floor_div(side),
-  )
-}
-
-fn blur_together(tiles: Tiles, rects: [Rect], radius: Size) -> List<Image> {
-  claim result.size == rects.size and every at in 0..rects.size {
-    result[at].rect == rects[at] and blurs(result[at], tiles, radius)
-  }
-
-  image = tiles.gather_all(around(rects, radius).rects)
-  parts = blurred(image, rects, radius)
-  prove every at in 0..parts.size { blurs(parts[at], tiles, radius) } by {
-    blur_is_right(parts[at], image, tiles, radius)
-  }
-
-  parts
-}
-
-// Whether the part matches any node that's this blur of one that the tiles match.
-spec fn blurs(part: Image, tiles: Tiles, radius: Size) -> Bool {
-  every nodes: List<Node>, footage: Footage, id: Size {
-    if is_blur_node(nodes, footage, id, tiles, radius) { matches(part, nodes, footage, id) }
-  }
-}
-
-spec fn is_blur_node(
-  nodes: [Node],
-  footage: Footage,
-  id: Size,
-  tiles: Tiles,
-  radius: Size,
-) -> Bool {
-  id < nodes.size
-    and nodes[id].recipe is :blur(input, by)
-    and by == radius
-    and input < id
-    and every tile in tiles.images { matches(tile, nodes, footage, input) }
-}
-
-proof fn blur_is_right(part: Image, image: Image, tiles: Tiles, radius: Size) {
-  require is_blur_of(part, image, radius)
-  require every p: Point {
-    if part.rect.is_near(p.x, p.y, radius) { tiles.supply_at(image, p.x, p.y) }
-  }
-
-  claim blurs(part, tiles, radius)
-
-  prove every nodes: List<Node>, footage: Footage, id: Size, channel: Channel, x: Int, y: Int {
-    if is_blur_node(nodes, footage, id, tiles, radius) and part.rect.has(x, y) {
-      part.level(channel, x, y) == level(nodes, footage, id, channel, x, y)
-    }
-  } by {
-    if is_blur_node(nodes, footage, id, tiles, radius)
-        and part.rect.has(x, y)
-        and nodes[id].recipe is :blur(input, _) {
-      box_sum_matches(image, nodes, footage, input, channel, x, y, radius)
     }
   }
 }

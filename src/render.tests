@@ -1,4 +1,3 @@
-import random
 import ./model { Frame, Model, Shot, levels }
 import ./parse { parse }
 import ./plan { plan }
@@ -46,16 +45,4 @@ test "a held frame is computed once, however many frames show it" {
   var renderer = Renderer(graph, footage, needs)
   for request in requests { _ = renderer.render(request) }
   expect renderer.computed.map(work => work.rect.width()) == [10, 8, 4]
-}
-
-test "scattered parts blur as they would alone, from just the pixels that they reach" (seed: u16) {
-  var rng = random.new(seed)
-  whole = Rect.sized(12, 12).moved(-4, -4)
-  radius = Size(rng.below(5))
-  picture = model.noise(whole.grown(radius), 1)
-  specks =
-    model.places(whole).filter(_ => rng.below(9) == 0).map(((x, y)) => Rect.sized(1, 1).moved(x, y))
-  tiles = Tiles(around(specks, radius).rects.map(rect => picture.cropped(rect)))
-  expect blur_tiles(tiles, specks, radius)
-    == specks.flat_map(speck => blurred(picture, [speck], radius))
 }
