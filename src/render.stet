@@ -50,14 +50,18 @@ pub fn Renderer.new(graph: Graph, footage: Footage, needs: [Need]) -> Renderer {
 // Answers one of the requests that the plan was made for.
 pub fn Renderer.render(edit self, request: Request) -> Image {
   claim identical(@graph, old @graph) and identical(@footage, old @footage)
-  claim result.rect == request.rect and matches(result, @graph.nodes, @footage, request.node)
+  claim result.rect == request.rect
+
+  // A render loads only the files that it needs, so its pixels have to be right whatever is in the
+  // others.
   claim always_matches(result, @graph.nodes, @footage, request.node)
+
+  // This is the case of that with no other files, which is the one that an update's proofs use.
+  claim matches(result, @graph.nodes, @footage, request.node)
 
   while @finished.size <= request.node { @finish_next_node() }
 
-  image = @finished[request.node].tiles.gather(request.rect)
-  @finished[request.node].count_read()
-  image
+  @finished[request.node].read(tiles => tiles.gather(request.rect))
 }
 
 fn Renderer.finish_next_node(edit self) {
@@ -91,20 +95,13 @@ fn compute(
       source = footage.get(file) else panic("the plan's files are loaded first")
       rects.map(rect => source.framed(rect))
     }
-    :shift(input, by) => {
-      tiles = finished[input].tiles
-      images = rects.map(rect => tiles.gather(rect.moved(-by.x, -by.y)).moved(by.x, by.y))
-      finished[input].count_read()
-      images
-    }
-    :blur(input, radius) => {
-      images = blur_tiles(finished[input].tiles, rects, radius)
-      finished[input].count_read()
-      images
-    }
+    :shift(input, by) => finished[input].read(
+      tiles => rects.map(rect => tiles.gather(rect.moved(-by.x, -by.y)).moved(by.x, by.y))
+    )
+    :blur(input, radius) => finished[input].read(tiles => blur_tiles(tiles, rects, radius))
     :mask(input, matte) => {
-      images = finished[input].read(rects)
-      mattes = finished[matte].read(rects)
+      images = finished[input].read(tiles => tiles.gather_each(rects))
+      mattes = finished[matte].read(tiles => tiles.gather_each(rects))
       prove every at in 0..rects.size {
         always_matches(images[at], nodes, footage, input)
           and always_matches(mattes[at], nodes, footage, matte)
@@ -113,8 +110,8 @@ fn compute(
       List.filled_by(rects.size, at => images[at].masked(mattes[at]))
     }
     :layer(top, bottom) => {
-      above = finished[top].read(rects)
-      below = finished[bottom].read(rects)
+      above = finished[top].read(tiles => tiles.gather_each(rects))
+      below = finished[bottom].read(tiles => tiles.gather_each(rects))
       prove every at in 0..rects.size {
         always_matches(above[at], nodes, footage, top)
           and always_matches(below[at], nodes, footage, bottom)
@@ -125,21 +122,10 @@ fn compute(
   }
 }
 
-fn Picture.read(edit self, rects: [Rect]) -> List<Image> {
-  claim @tiles.images == old @tiles.images or @tiles.images.is_empty()
-  claim result.size == rects.size and every at in 0..rects.size {
-    result[at].rect == rects[at] and (old @tiles).supply(result[at], rects[at])
-  }
-
-  images = rects.map(rect => @tiles.gather(rect))
-  @count_read()
-  images
-}
-
-// Drops the pixels if that was their last read.
-fn Picture.count_read(edit self) {
-  claim @tiles.images == old @tiles.images or @tiles.images.is_empty()
-
+// Makes something of the tiles, and then drops them if that was their last read.
+fn Picture.read<T: Owned>(edit self, make: fn(Tiles) -> T) -> T {
+  made = make(@tiles)
   @reads_left -= 1
   if @reads_left == 0 { @tiles = Tiles([]) }
+  made
 }

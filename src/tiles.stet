@@ -35,6 +35,14 @@ pub fn Tiles.gather(self, rect: Rect) -> Image {
   image
 }
 
+pub fn Tiles.gather_each(self, rects: [Rect]) -> List<Image> {
+  claim result.size == rects.size and every at in 0..rects.size {
+    result[at].rect == rects[at] and @supply(result[at], rects[at])
+  }
+
+  rects.map(rect => @gather(rect))
+}
+
 // Gathers one or more rectangles into an image that's clear between them.
 pub fn Tiles.gather_all(self, rects: [Rect]) -> Image {
   claim every rect in rects { @supply(result, rect) }
