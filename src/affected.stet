@@ -55,7 +55,7 @@ fn passed_forward(recipe: Recipe, patches: Patches, earlier: [Region]) -> Region
   match recipe {
     :load(file) => patches.get(file) else Region()
     :shift(input, by) => earlier[input].moved(by.x, by.y)
-    :blur(input, radius) => earlier[input].grown(radius)
+    :blur(input, radius) => Region.around(earlier[input].rects, radius)
     :mask(first, second) | :layer(first, second) => earlier[first].union(earlier[second])
   }
 }

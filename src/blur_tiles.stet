@@ -7,7 +7,7 @@ import ./image { Image }
 import ./meaning { Footage, box_sum_matches, level, matches }
 import ./pixel { Channel }
 import ./rect { Point, Rect }
-import ./region { around }
+import ./region { Region }
 import ./tiles { Tiles }
 
 // Returns each rectangle of the blurred picture. A wide blur reads far more than a speck or a thin
@@ -54,7 +54,7 @@ fn blur_together(tiles: Tiles, rects: [Rect], radius: Size) -> List<Image> {
     result[at].rect == rects[at] and matches_fed_nodes(result[at], tiles, radius)
   }
 
-  image = tiles.gather_all(around(rects, radius).rects)
+  image = tiles.gather_all(Region.around(rects, radius).rects)
   parts = blurred(image, rects, radius)
   prove every at in 0..parts.size { matches_fed_nodes(parts[at], tiles, radius) } by {
     box_means_match_nodes(parts[at], image, tiles, radius)

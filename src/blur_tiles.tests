@@ -8,7 +8,7 @@ test "scattered parts blur as they would alone, from just the pixels that they r
   picture = model.noise(whole.grown(radius), 1)
   specks =
     model.places(whole).filter(_ => rng.below(9) == 0).map(((x, y)) => Rect.sized(1, 1).moved(x, y))
-  tiles = Tiles(around(specks, radius).rects.map(rect => picture.cropped(rect)))
+  tiles = Tiles(Region.around(specks, radius).rects.map(rect => picture.cropped(rect)))
   expect blur_tiles(tiles, specks, radius)
     == specks.flat_map(speck => blurred(picture, [speck], radius))
 }

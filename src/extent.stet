@@ -119,7 +119,7 @@ fn Extents.work_out(self, node: NodeId) -> Region {
         }
       }
 
-      inner.grown(radius)
+      Region.around(inner.rects, radius)
     }
     :mask(input, _) => @recall(input)
     :layer(top, bottom) => @recall(top).union(@recall(bottom))

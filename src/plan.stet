@@ -63,7 +63,7 @@ fn pass_back(edit asked: [List<Region>], recipe: Recipe, region: Region) {
   match recipe {
     :load(_) => {}
     :shift(input, by) => ask(edit asked, input, region.moved(-by.x, -by.y))
-    :blur(input, radius) => ask(edit asked, input, region.grown(radius))
+    :blur(input, radius) => ask(edit asked, input, Region.around(region.rects, radius))
     :mask(first, second) | :layer(first, second) => {
       ask(edit asked, first, region)
       ask(edit asked, second, region)

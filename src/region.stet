@@ -114,14 +114,8 @@ pub fn Region.moved(self, dx: Int, dy: Int) -> Region {
   Region { rects: @rects.map(rect => rect.moved(dx, dy)) }
 }
 
-pub fn Region.grown(self, by: Size) -> Region {
-  claim every p: Point { result.has(p.x, p.y) == @is_near(p.x, p.y, by) }
-
-  around(@rects, by)
-}
-
 // Returns the pixels that are at most `radius` to any side of a rectangle.
-pub fn around(rects: [Rect], radius: Size) -> Region {
+pub fn Region.around(rects: [Rect], radius: Size) -> Region {
   claim every p: Point {
     result.has(p.x, p.y) == any rect in rects { rect.is_near(p.x, p.y, radius) }
   }

@@ -131,7 +131,7 @@ fn Revision.passed_forward(edit self, pair: Pair) -> Region {
       @recall(was, input).moved(by.x, by.y)
     (:blur(was, was_by), :blur(input, by)) if was_by == by => {
       inner = @recall(was, input)
-      grown = inner.grown(by)
+      grown = Region.around(inner.rects, by)
       prove every channel: Channel, p: Point {
         grown.has(p.x, p.y)
           or level(@before.graph.nodes, @before.footage, pair.before, channel, p.x, p.y)
