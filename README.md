@@ -150,7 +150,7 @@ A nine-step shot of 48 frames at 1920x1080 renders in about 2.5 seconds and 110 
 
 The percentages count pixels, and not time. Painting a wire out of 24 HD frames takes about half the time of a full render, since each frame is still read and saved whole. Under a blur by 200, it takes about a third longer than a full render.
 
-Each rectangle has a cost of its own too, of a microsecond or two and about 100 bytes. So a listing that's twice as long takes about twice the time, and an update of widely scattered pixels can take longer than a full render. These are the shots in [test/scattered.sh](test/scattered.sh), in seconds:
+Each rectangle has a cost of its own too, of a microsecond or two and about 100 bytes. So a listing that's twice as long takes about twice the time, and an update of widely scattered pixels can take longer than a full render. These are the shots in [test/wall_snow_flock.sh](test/wall_snow_flock.sh), in seconds:
 
 | Shot | Full render | Job | Its time | Its dry run or plan |
 |-|-|-|-|-|

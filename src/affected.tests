@@ -1,24 +1,14 @@
-import ./model { Frame, Model, Shot, first_frame, last_frame, places }
+import ./drawings { Stroke }
+import ./model { Model, Shot, first_frame, last_frame, places }
 import ./parse { parse }
 import ./rect { Rect }
-
-type Place = Int where 0 <= it <= 4
-type Side = Int where 1 <= it <= 2
 
 fn lists(region: Region, x: Int, y: Int) -> Bool {
   region.rects.any(rect => rect.left <= x < rect.right and rect.top <= y < rect.bottom)
 }
 
-test "every output pixel that a repainted patch alters is listed" (
-  shot: Shot,
-  walk: Frame?,
-  left: Place,
-  top: Place,
-  width: Side,
-  height: Side,
-) {
-  file = if walk is some(frame) { "walk{frame}" } else { "still" }
-  patch = Rect.sized(width, height).moved(left, top)
+test "every output pixel that a repainted patch alters is listed" (shot: Shot, stroke: Stroke) {
+  (file, patch) = (stroke.file(), stroke.patch())
   var repainted = shot.footage()
   repainted[file].paste(model.noise(patch, 9999))
   graph = Graph(parse(shot.text()))

@@ -72,7 +72,7 @@ pub spec fn Graph.unrolls(self, script: Script) -> Bool {
     and follow_script(script, @nodes, @sheet)
 }
 
-// `node_at` for claims, which has a value for any step and frame.
+// The node that a step has at a frame. It's 0 outside the sheet, so that claims can ask of any.
 pub spec fn Graph.cell(self, step: Int, frame: Int) -> NodeId {
   age = frame - @first_frame
   if 0 <= age < @sheet.size and 0 <= step < @sheet[age].size { @sheet[age][step] } else { 0 }
@@ -109,10 +109,6 @@ pub fn Graph.new(script: Script) -> Graph {
   }
 
   Graph { nodes, first_frame: script.frames.first, sheet }
-}
-
-pub fn Graph.node_at(self, step: StepId, frame: Frame) -> NodeId {
-  @sheet[frame - @first_frame][step]
 }
 
 pub fn Graph.output_at(self, frame: Frame) -> NodeId {

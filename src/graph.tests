@@ -24,6 +24,8 @@ test "a layer is new whenever either side is" {
   expect pictures("{steps}\nd = layer b over c")[3] == [1, 3, 4, 5]
 }
 
+fn Graph.node_at(self, step: StepId, frame: Frame) -> NodeId { @sheet[frame - @first_frame][step] }
+
 test "a hold of a hold reaches back to the first one's frame" {
   graph =
     Graph(parse("size 1x1\nframes 1-6\na = source #\nb = hold a frames 1-3\nc = hold b frames 3-5"))

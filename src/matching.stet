@@ -26,6 +26,9 @@ pub fn looks_of(script: Script, extents: Extents, edit makeups: Map<Recipe, Size
   looks
 }
 
+// This follows the same rules as `Extents.work_out`, but keeps one box where that keeps the exact
+// region. Every node needs a look, and a tall stack's extents are too slow to work out for them
+// all. A box only guides a guess, so no proof depends on it.
 fn box_around(recipe: Recipe, extents: Extents, earlier: [Look]) -> Rect? {
   match recipe {
     :load(file) => extents.of_file(file)

@@ -76,8 +76,7 @@ fn pixel_count(needs: [Need]) -> i128 {
 
 fn add_row(edit rows: List<Row>, name: Str, frame: Frame, region: Region) {
   if region.is_empty() { return }
-  rects =
-    region.rects.sorted_by(rect => (rect.top, rect.left)).map(rect => rect_text(rect)).join(" ")
+  rects = region_text(region)
   if edit rows.last() is some(row) and row.rects == rects {
     gap = frame - row.frames.last
     if row.frames.first == row.frames.last or gap == row.spacing {

@@ -153,7 +153,7 @@ test "a new take is told from an added cel, even one whose box is more like the 
   expect restacked("cat2 plate", each("cat smoke plate", "smoke cat plate")) == "......######"
 }
 
-test "one or two drawn edits affect no more than the ticket allows" {
+test "one or two drawn edits affect no more than README.md's table of edits allows" {
   rewrite = Rewrite(u64(each(0..300)), edits: each(1, 2))
   (was, now) = rewrite.texts()
   for at, region in revised(parse(was), rewrite.footage, parse(now), rewrite.footage, Patches()) {

@@ -1,5 +1,6 @@
-// Random scripts with random edits, and the most that those may affect, from the ticket's words. It
-// knows which step each edit was made to, and calls none of the program's logic.
+// Random scripts with random edits, and the most that those may affect, by the table under
+// "Editing the script" in README.md. It knows which step each edit was made to, and calls none of
+// the program's logic.
 import random
 import ./image { Image }
 import ./model { noise, places }
