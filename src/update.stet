@@ -21,7 +21,6 @@ import ./revision { revised }
 import ./script { Script }
 import ./shot { Shot }
 
-// `frames` has an item for each frame of the shot.
 pub type Update {
   project: read Project,
   sources: SourceFiles,
@@ -30,22 +29,29 @@ pub type Update {
   frames: List<FrameState>,
   baseline: ProofOnly<Baseline>,
 }
-  claim @frames.size == @project.shot.script.frames.count()
-
-  // Only a frame that the baseline has intact is built on, and the edits alter just its stale
-  // pixels.
-  claim every at in 0..@frames.size {
-    if @frames[at] is :intact(digest, stale) {
-      @baseline is :recorded(past)
-        and past.script.canvas == @project.shot.script.canvas
-        and past.intact.get(at) is some(some(checked))
-        and checked == digest
-        and alters_only(past.script, past.footage, @project.shot.script, @footage, at, stale)
-    }
-  }
+  claim can_build_on(@frames, @baseline, @project.shot.script, @footage)
 
 // A frame is lost if it's missing or altered, or if there's no record of it.
 type FrameState = intact(digest: Digest, stale: Region) | lost
+
+// Whether each frame has a state, those that count as intact are so in the baseline, and the edits
+// since then alter only their stale pixels.
+spec fn can_build_on(
+  frames: [FrameState],
+  baseline: Baseline,
+  script: Script,
+  footage: Footage,
+) -> Bool {
+  frames.size == script.frames.count() and every at in 0..frames.size {
+    if frames[at] is :intact(digest, stale) {
+      baseline is :recorded(past)
+        and past.script.canvas == script.canvas
+        and past.intact.get(at) is some(some(checked))
+        and checked == digest
+        and alters_only(past.script, past.footage, script, footage, at, stale)
+    }
+  }
+}
 
 // Why an update redoes what it does.
 pub type Findings = compared(Changes) | unusable(Unusable)
@@ -84,6 +90,9 @@ pub fn Update.prepare(project: Project, folder: read OutputFolder?) -> Update {
 }
 
 fn compare(baseline: Baseline, project: Project, footage: Footage) -> (Findings, List<FrameState>) {
+  proved require if baseline is :recorded(past) { past.script.canvas == project.shot.script.canvas }
+  claim can_build_on(result.1, baseline, project.shot.script, footage)
+
   match baseline {
     :unusable(reason) =>
       (:unusable(reason), project.shot.script.frames.list().map(_ => FrameState.lost))
@@ -136,6 +145,10 @@ fn changes_since(
 }
 
 fn frame_states(intact: [Digest?], take regions: List<Region>) -> List<FrameState> {
+  claim result.size == (old regions).size and every at in 0..result.size {
+    if result[at] is :intact(digest, stale) { intact[at] == digest and stale == (old regions)[at] }
+  }
+
   var frames = List<FrameState>()
   for at, stale in take regions {
     frames.push(if intact[at] is some(digest) { :intact(digest, stale) } else { :lost })
@@ -146,6 +159,13 @@ fn frame_states(intact: [Digest?], take regions: List<Region>) -> List<FrameStat
 
 // Returns the region of each frame that has to be redone.
 pub fn Update.stale(self) -> List<Region> {
+  claim result.size == @frames.size and every at in 0..result.size {
+    match @frames[at] {
+      :intact(_, stale) => result[at] == stale
+      :lost => result[at].rects == [@project.shot.script.canvas]
+    }
+  }
+
   @frames.map(state => state.stale(@project.shot.script.canvas))
 }
 
