@@ -28,6 +28,9 @@ pub fn Selection.new(project: Project, step: Str?, frames: Str?, region: Str?) -
     identical(result.project, project) and result.ends_with(step)
   }
 
+  // It only fails for an option that's refused.
+  claim fails == (chosen_step failed _ or chosen_frames failed _ or chosen_rect failed _)
+
   // The plan is for just the chosen frames and rectangle.
   claim if succeeds {
     (last chosen_frames(_, _) returned chosen_ones and chosen_ones == result.frames)
