@@ -7,6 +7,7 @@ import ./notation { Frame, runs_text }
 import ./output { OutputFolder, check_folder }
 import ./plan { Need }
 import ./project { BadInput, Project }
+import ./region { Region }
 import ./render { Renderer }
 import ./report
 import ./selection { BadOption, Selection, chosen_frames, chosen_step }
@@ -198,7 +199,8 @@ fn print_affected(project: Project, source: Str, options: AffectedOptions) {
   patch = notation.read_rect(options.patch)
     else fail BadOption { message: "--patch has to be WxH+X+Y" }
   frames = chosen_frames(shot.script, options.frames)
-  regions = shot.affected_output(project.patches(pattern, frames, patch))
+  affected = shot.affected_output(project.patches(pattern, frames, patch))
+  regions: List<read Region> = affected.map(region => region)
   io.write_stdout(report.affected_output(shot.script, regions))
   print_work(shot, shot.plan_regions(regions))
 }

@@ -24,7 +24,7 @@ pub fn work(script: Script, graph: Graph, needs: [Need]) -> Text {
 }
 
 // Lists the affected rectangles of each output frame.
-pub fn affected_output(script: Script, regions: [Region]) -> Text {
+pub fn affected_output(script: Script, regions: [read Region]) -> Text {
   name = script.steps[script.steps.size - 1].name
   var rows = List<Row>()
   for at, frame in script.frames.list() { add_row(edit rows, name, frame, regions[at]) }

@@ -25,7 +25,8 @@ fn expect_to_read_back(shapes: [Shape]) {
     }
   }
 
-  expect listing.pixels(affected_output(script, regions), "affected") == given.sorted()
+  expect listing.pixels(affected_output(script, regions.map(region => region)), "affected")
+    == given.sorted()
 }
 
 test "merged rows read back as the regions of each frame" (shapes: [Shape; 16]) {

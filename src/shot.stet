@@ -99,7 +99,7 @@ pub fn Shot.affected_output(self, patches: Patches) -> List<Region> {
 }
 
 // Plans a region of each output frame.
-pub fn Shot.plan_regions(self, regions: [Region]) -> List<Need> {
+pub fn Shot.plan_regions(self, regions: [read Region]) -> List<Need> {
   proved require regions.size == @script.frames.count()
   claim result.size == @graph.nodes.size
 
@@ -133,7 +133,7 @@ fn Shot.requests(self, frame: Frame, region: Region) -> List<Request> {
 }
 
 // Whether some frame shows this pixel of node `id` within that frame's region.
-pub spec fn Shot.shows_in(self, regions: [Region], id: Int, x: Int, y: Int) -> Bool {
+pub spec fn Shot.shows_in(self, regions: [read Region], id: Int, x: Int, y: Int) -> Bool {
   any at in 0..regions.size {
     @output(@script.frames.first + at) == id and regions[at].has(x, y)
   }

@@ -14,7 +14,7 @@ import ./pixel { Channel }
 import ./plan { Need, Request }
 import ./project { BadInput, Project, SourceFiles, decode_sources }
 import ./record { Digest, Record }
-import ./rect { Rect, covers }
+import ./rect { covers }
 import ./region { Region }
 import ./render { Renderer }
 import ./revision { revised }
@@ -27,9 +27,11 @@ pub type Update {
   footage: Footage,
   pub readonly findings: Findings,
   frames: List<FrameState>,
+  whole_frame: Region,
   baseline: ProofOnly<Baseline>,
 }
   claim can_build_on(@frames, @baseline, @project.shot.script, @footage)
+  claim @whole_frame.rects == [@project.shot.script.canvas]
 
 // A frame is lost if it's missing or altered, or if there's no record of it.
 type FrameState = intact(digest: Digest, stale: Region) | lost
@@ -86,7 +88,16 @@ pub fn Update.prepare(project: Project, folder: read OutputFolder?) -> Update {
   }
 
   (findings, frames) = compare(baseline, project, footage)
-  Update { project, sources, footage, findings, frames, baseline: proof_only(baseline) }
+  whole_frame = Region.of(project.shot.script.canvas)
+  Update {
+    project,
+    sources,
+    footage,
+    findings,
+    frames,
+    whole_frame,
+    baseline: proof_only(baseline),
+  }
 }
 
 fn compare(baseline: Baseline, project: Project, footage: Footage) -> (Findings, List<FrameState>) {
@@ -157,8 +168,9 @@ fn frame_states(intact: [Digest?], take regions: List<Region>) -> List<FrameStat
   frames
 }
 
-// Returns the region of each frame that has to be redone.
-pub fn Update.stale(self) -> List<Region> {
+// Returns the region of each frame that has to be redone. They're borrowed, since they can hold
+// millions of rectangles.
+pub fn Update.stale(self) -> List<read Region> {
   claim result.size == @frames.size and every at in 0..result.size {
     match @frames[at] {
       :intact(_, stale) => result[at] == stale
@@ -166,13 +178,13 @@ pub fn Update.stale(self) -> List<Region> {
     }
   }
 
-  @frames.map(state => state.stale(@project.shot.script.canvas))
+  List.filled_by(@frames.size, at => @stale_at(at))
 }
 
-fn FrameState.stale(self, canvas: Rect) -> Region {
-  match self {
+fn Update.stale_at(self, at: Int) -> read Region {
+  match @frames[at] {
     :intact(_, stale) => stale
-    :lost => Region.of(canvas)
+    :lost => @whole_frame
   }
 }
 
@@ -265,7 +277,7 @@ fn Update.redraw(self, edit image: Image, edit renderer: Renderer, frame: Frame)
   }
 
   shot = @project.shot
-  stale = @frames[frame - shot.script.frames.first].stale(shot.script.canvas)
+  stale = @stale_at(frame - shot.script.frames.first)
   repaint(edit image, edit renderer, shot.graph.output_at(frame), stale)
 }
 
