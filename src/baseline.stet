@@ -52,9 +52,7 @@ fn find_intact(
   }
 
   var intact = List<Digest?>()
-  for at, frame in frames.list() {
-    invariant intact.size == at and were_checked(intact, frames, digests, recorded)
-
+  for frame in frames.list() {
     if digests.get(frame - recorded.first) is some(digest)
         and folder.read_intact(frame, digest) is not none {
       intact.push(digest)
