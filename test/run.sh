@@ -18,28 +18,29 @@ expect_text() {
   grep -qF -- "$2" "$1" || { echo "expected '$2' in $1, but got: $(cat "$1")"; exit 1; }
 }
 
-# The examples in README.md.
+# The examples in README.md. The late change is made to a copy, as it is there.
 cp -R "$(dirname "$0")/../demo" demo
-expect_exit 0 "$PROGRAM" plan demo/shot.comp --frames 9 --region 8x4+24+10
-expect_text out 'drawing      5       8x4-1+0'
+cp -R demo copy
+expect_exit 0 "$PROGRAM" render copy/shot.comp --out frames
+cp demo/retake.pgm copy/bird/5.pgm
+expect_exit 0 "$PROGRAM" update copy/shot.comp --out frames
+expect_text out 'This takes 399 of the 80,544 pixels'
+expect_exit 0 "$PROGRAM" render copy/shot.comp --out fresh
+diff -r frames fresh
 
 expect_exit 0 "$PROGRAM" render demo/shot.comp --frames 9 --region 4x2+26+12
 expect_text out '156 74 107  255 255 255  255 255 255  156 74 107'
+
+expect_exit 0 "$PROGRAM" plan demo/shot.comp --frames 9 --region 8x4+24+10
+expect_text out 'drawing      5       8x4-1+0'
+
+expect_exit 0 "$PROGRAM" affected demo/shot.comp drawing --frames 3 --patch 2x1+0+2
+expect_text out 'final     4       2x1+10+12'
 
 expect_exit 0 "$PROGRAM" render demo/shot.comp --step soft_cloud --frames 1 --out look
 sed '/^soft_cloud =/q' demo/shot.comp > demo/cut.comp
 expect_exit 0 "$PROGRAM" render demo/cut.comp --frames 1 --out cut
 diff -r look cut
-
-expect_exit 0 "$PROGRAM" affected demo/shot.comp drawing --frames 3 --patch 2x1+0+2
-expect_text out 'final     4       2x1+10+12'
-
-expect_exit 0 "$PROGRAM" render demo/shot.comp --out frames
-cp demo/retake.pgm demo/bird/5.pgm
-expect_exit 0 "$PROGRAM" update demo/shot.comp --out frames
-expect_text out 'This takes 399 of the 80,544 pixels'
-expect_exit 0 "$PROGRAM" render demo/shot.comp --out fresh
-diff -r frames fresh
 
 # A link can't take a source out of the script's folder, or lead a frame onto a source.
 cp demo/dusk.ppm dusk.ppm
